@@ -1,0 +1,134 @@
+// A pendulum over its light table: the sand, the swings that have laid it, and any still to come.
+import ./release { Release }
+import ./sand { Sand }
+import ./spout { grains_a_tick }
+import ./vector { Vector }
+
+// A swing that isn't caught lasts this long, and pours one measure of sand.
+pub const longest_swing = 2000
+pub const measure = longest_swing * grains_a_tick
+
+pub type Measures = Int where 1 <= it <= 3
+pub type Ticks = Int where 1 <= it <= longest_swing
+
+// A release, and how long the funnel swings before it's caught or its measure runs out.
+pub data Swing { release: Release, ticks: Ticks = longest_swing }
+
+pub type Bench {
+  pub readonly sand: Sand,
+  pub readonly done: List<Swing>,
+
+  // The first of these is under way, and has gone on for `tick` ticks.
+  coming: List<Swing>,
+  tick: Size,
+}
+  claim if @coming.is_empty() { @tick == 0 } else { @tick < @coming[0].ticks }
+  // The funnel has leaked at a steady rate while it swung, and at no other time.
+  claim @sand.in_funnel == @sand.total - grains_a_tick * (@done.sum(ticks_of) + @tick)
+  // It has enough left for the swings that are coming.
+  claim grains_a_tick * (@coming.sum(ticks_of) - @tick) <= @sand.in_funnel
+
+fn ticks_of(swing: Swing) -> Int { swing.ticks }
+
+pub fn Bench.new(measures: Measures) -> Bench {
+  claim result.sand.total == measures * measure and result.sand.in_funnel == result.sand.total
+
+  Bench { sand: Sand(measures * measure), done: [], coming: [], tick: 0 }
+}
+
+// The sand that a funnel with one measure in it lays, from this release until it's empty.
+pub fn poured(release: Release) -> Sand {
+  var bench = Bench(1)
+  bench.add(Swing { release })
+  bench.finish()
+  bench.sand
+}
+
+pub fn Bench.is_swinging(self) -> Bool { not @coming.is_empty() }
+
+pub fn Bench.is_empty(self) -> Bool { @sand.in_funnel == 0 }
+
+pub fn Bench.swing_under_way(self) -> Swing? { @coming.first() }
+
+// Where the spout is, or none if the funnel isn't swinging.
+pub fn Bench.spout(self) -> Vector? { (try @coming.first()).release.place_at(@tick) }
+
+// Lines up a swing after any that are coming, for as much of it as there will be sand for.
+pub fn Bench.add(edit self, swing: Swing) {
+  claim identical(@sand, old @sand)
+
+  spare_ticks = @sand.in_funnel / grains_a_tick - (@coming.sum(ticks_of) - @tick)
+  ticks = Ticks.of(min(swing.ticks, spare_ticks)) else return
+  @coming.push(Swing { ..swing, ticks })
+}
+
+pub fn Bench.advance(edit self, ticks: Size) {
+  claim @sand.total == old @sand.total
+
+  for _ in 0..ticks {
+    invariant @sand.total == old @sand.total
+
+    if @coming.is_empty() { return }
+    @step()
+  }
+}
+
+// Skips to the end of the swings that are coming.
+pub fn Bench.finish(edit self) {
+  claim @sand.total == old @sand.total and not @is_swinging()
+
+  while @is_swinging() {
+    invariant @sand.total == old @sand.total
+
+    @step()
+  }
+}
+
+fn Bench.step(edit self) {
+  proved require @is_swinging()
+  claim @sand.total == old @sand.total
+
+  swing = @coming[0]
+  spout.leak(edit @sand, swing.release, @tick)
+  @tick += 1
+  if @tick == swing.ticks {
+    @done.push(@coming.remove(0))
+    @tick = 0
+  }
+}
+
+// Stops the funnel with a finger over its spout. What has been poured stays where it is.
+pub fn Bench.stop(edit self) {
+  claim identical(@sand, old @sand) and not @is_swinging()
+
+  if @coming.first() is some(swing) and Ticks.of(@tick) is some(ticks) {
+    @done.push(Swing { ..swing, ticks })
+  }
+
+  @coming.clear()
+  @tick = 0
+}
+
+// Returns every grain to the funnel.
+pub fn Bench.sweep(edit self) {
+  claim @sand.total == old @sand.total and @sand.in_funnel == @sand.total
+
+  self = Bench { sand: Sand(@sand.total), done: [], coming: [], tick: 0 }
+}
+
+// Returns the grains of the latest swing to the funnel, by pouring the others again.
+pub fn Bench.undo(edit self) {
+  claim @sand.total == old @sand.total
+
+  @stop()
+  var kept = copy @done
+  _ = kept.pop()
+  @sweep()
+  for swing in kept {
+    invariant @sand.total == old @sand.total
+
+    @add(swing)
+  }
+
+  @finish()
+}

@@ -1,0 +1,79 @@
+import ./glass { Spot }
+
+const diagonal = Release { pull_x: 200, pull_y: 150 }
+const pretzel = Release { knot: 60, pull_x: 250, pull_y: -100, flick_y: 180 }
+
+test "a measure lasts twenty seconds" {
+  var bench = Bench(1)
+  bench.add(Swing { release: diagonal })
+  bench.advance(1999)
+  expect bench.is_swinging() and bench.sand.in_funnel == 100
+  bench.advance(50)
+  expect not bench.is_swinging() and bench.is_empty() and bench.spout() is none
+  expect bench.sand.on_glass == 200_000
+}
+
+test "sand lies thickest where the funnel turns, and thinnest where it's quick" {
+  var bench = Bench(1)
+  bench.add(Swing { release: Release { pull_x: 300 }, ticks: 150 })
+  bench.finish()
+
+  // By hand, the funnel spends 15.1 ticks over the spot where it turns, 3.8 over the one that's
+  // halfway in, and 3.3 over the middle.
+  for (column, expected) in [(75, 1510), (210, 380), (360, 330)] {
+    expect (bench.sand.grains_in(Spot { column, row: 260, radius: 10 }) - expected).abs() <= 10
+  }
+}
+
+test "a swing that's wider than the glass spills over the edge" {
+  sand = poured(Release { pull_x: 380, flick_y: 400 })
+  expect sand.off_edge > 20_000
+  expect sand.rows.sum(cells => cells.sum()) + sand.off_edge == 200_000
+}
+
+test "the sand is the same, however the time is cut into frames" (frames: List<u8>) {
+  var bench = Bench(1), whole = Bench(1)
+  bench.add(Swing { release: pretzel, ticks: 40 })
+  whole.add(Swing { release: pretzel, ticks: 40 })
+  for ticks in frames { bench.advance(ticks % 16) }
+  bench.finish()
+  whole.finish()
+  expect bench == whole
+}
+
+test "a caught funnel keeps the rest of its sand, and the next swing gets only that" {
+  var bench = Bench(1)
+  bench.add(Swing { release: diagonal })
+  bench.advance(300)
+  bench.stop()
+  bench.advance(300)
+  expect bench.sand.in_funnel == 170_000
+
+  bench.add(Swing { release: pretzel })
+  bench.finish()
+  expect bench.done.map(ticks_of) == [300, 1700] and bench.is_empty()
+
+  bench.add(Swing { release: pretzel })
+  expect not bench.is_swinging()
+}
+
+test "a funnel that's caught as it's let go has made no swing" {
+  var bench = Bench(1)
+  bench.add(Swing { release: diagonal })
+  bench.stop()
+  expect bench == Bench(1)
+}
+
+test "undo takes back the latest swing, even one that's under way" {
+  var bench = Bench(2)
+  bench.add(Swing { release: diagonal, ticks: 90 })
+  bench.finish()
+  before = copy bench
+  bench.add(Swing { release: pretzel })
+  bench.advance(70)
+  bench.undo()
+  expect bench == before
+  bench.undo()
+  bench.undo()
+  expect bench == Bench(2)
+}

@@ -1,14 +1,17 @@
 // Where every grain is. Only this file can move one, so only it has to keep the count right.
 import ./glass { Cell, Spot }
 
+// No funnel holds nearly this many. The limit shows that counting them can't overflow.
+pub type Grains = Int where 0 <= it <= 1_000_000_000
+
 pub type Sand {
-  pub readonly total: Size,
-  pub readonly in_funnel: Size,
-  pub readonly on_glass: Size,
-  pub readonly off_edge: Size,
+  pub readonly total: Grains,
+  pub readonly in_funnel: Grains,
+  pub readonly on_glass: Grains,
+  pub readonly off_edge: Grains,
 
   // The number of grains in each cell of the glass.
-  pub readonly rows: List<List<Size>>,
+  pub readonly rows: List<List<Grains>>,
 }
   claim @rows.size == glass.height and every cells in @rows { cells.size == glass.width }
   claim @on_glass == @rows.sum(cells => cells.sum())
@@ -16,10 +19,10 @@ pub type Sand {
   claim @in_funnel + @on_glass + @off_edge == @total
 
 // A full funnel over clean glass.
-pub fn Sand.new(total: Size) -> Sand {
+pub fn Sand.new(total: Grains) -> Sand {
   claim result.total == total and result.in_funnel == total
 
-  rows = List.filled(glass.height, List.filled(glass.width, Size(0)))
+  rows = List.filled(glass.height, List.filled(glass.width, Grains(0)))
   Sand { total, in_funnel: total, on_glass: 0, off_edge: 0, rows }
 }
 
@@ -58,7 +61,7 @@ pub fn Sand.grains_in(self, spot: Spot) -> Int {
   grains
 }
 
-fn grains_in_row(cells: [Size], row: glass.Row, spot: Spot) -> Int {
+fn grains_in_row(cells: [Grains], row: glass.Row, spot: Spot) -> Int {
   proved require cells.size == glass.width
   claim result == covered_in_row(cells, row, spot)
 
@@ -84,12 +87,12 @@ fn grains_in_row(cells: [Size], row: glass.Row, spot: Spot) -> Int {
   grains
 }
 
-spec fn covered_in_row(cells: [Size], row: Int, spot: Spot) -> Int {
+spec fn covered_in_row(cells: [Grains], row: Int, spot: Spot) -> Int {
   range_list(0, cells.size).sum(column => covered(cells, column, row, spot))
 }
 
 // A cell's grains count if it's no further from the spot's middle than the radius.
-spec fn covered(cells: [Size], column: Int, row: Int, spot: Spot) -> Int {
+spec fn covered(cells: [Grains], column: Int, row: Int, spot: Spot) -> Int {
   (across, down) = (column - spot.column, row - spot.row)
   if across * across + down * down <= spot.radius * spot.radius {
     cells.get(column) else 0

@@ -1,0 +1,64 @@
+// A puzzle is made backwards. A release is poured, and the patches are marked on what it drew.
+import ./bench { poured }
+import ./glass { Spot }
+import ./patch { Goal, Patch, are_all_met }
+import ./release { Release }
+import ./sand { Sand }
+import ./survey
+
+// A patch asks for this share of what the puzzle's own release laid there, so that a swing
+// that's only close to it will do.
+const asked_percent = 55
+
+// A clear patch forgives a few grains that have bounced in.
+pub const stray_grains = 50
+
+pub type Puzzle { pub readonly solution: Release, pub readonly patches: List<Patch> }
+  claim every patch in @patches { is_fair(patch, poured(@solution)) }
+
+// The release that a puzzle was made from solves it.
+pub proof fn is_solved_by_its_release(puzzle: Puzzle) {
+  claim if are_all_met(puzzle.patches, poured(puzzle.solution)) returns is_solved { is_solved }
+}
+
+// Marks up to `dark` patches to darken, and up to `clear` to keep clear.
+pub fn Puzzle.new(solution: Release, dark: Size, clear: Size) -> Puzzle {
+  claim result.solution == solution
+
+  sand = poured(solution)
+  var patches = List<Patch>()
+  for (spot, goal) in survey.propose(sand, dark, clear, stray_grains) {
+    invariant every patch in patches { is_fair(patch, sand) }
+
+    if patch_that_fits(sand, spot, goal) is some(patch) { patches.push(patch) }
+  }
+
+  Puzzle { solution, patches }
+}
+
+// The survey only proposes places. This decides what a patch there may ask of the player.
+fn patch_that_fits(sand: Sand, spot: Spot, goal: Goal) -> Patch? {
+  claim if result is some(patch) { is_fair(patch, sand) }
+
+  grains = sand.grains_in(spot)
+  match goal {
+    :darken => {
+      hundreds = grains * asked_percent / 100 / 100
+      if hundreds > 0 { Patch { spot, goal, limit: hundreds * 100 } } else { none }
+    }
+    :keep_clear => if grains <= stray_grains {
+      Patch { spot, goal, limit: stray_grains }
+    } else {
+      none
+    }
+  }
+}
+
+// This sand meets the patch. Nor can the patch be darkened without sand, or be called clear with
+// more than a few grains in it.
+spec fn is_fair(patch: Patch, sand: Sand) -> Bool {
+  match patch.goal {
+    :darken => 100 <= patch.limit <= sand.grains_in(patch.spot)
+    :keep_clear => patch.limit == stray_grains and sand.grains_in(patch.spot) <= stray_grains
+  }
+}

@@ -1,0 +1,65 @@
+// The canvas. It's painted when something in it changes, and is otherwise left alone.
+import browser
+import ./paint/light_table { Plate }
+import ./paint/scene { Scene }
+import ./play
+import ./rules/bench { Swing }
+import ./rules/lamp { Lamp }
+import ./rules/layout
+import ./rules/vector { Vector }
+
+// These decide what the glass looks like, and are much quicker to compare than the sand is.
+data Exposure { done: List<Swing>, under_way: Swing?, poured: Int, lamp: Lamp }
+
+live exposure = Exposure {
+  done: play.bench.done,
+  under_way: play.bench.swing_under_way(),
+  poured: play.bench.sand.total - play.bench.sand.in_funnel,
+  lamp: play.lamp,
+}
+
+live shown = Scene {
+  lamp: play.lamp,
+  aim: play.aim,
+  funnel: play.bench.spout() else Vector {},
+  fullness: F64(play.bench.sand.in_funnel) / F64(play.bench.sand.total),
+  is_pouring: play.is_swinging,
+}
+
+// The canvas's width in the screen's own pixels.
+var pixel_width = 0
+
+fn keep_painted(canvas: HTMLCanvasElement) {
+  pen = canvas.get_context("2d") else return
+  ResizeObserver(_ => measure(canvas)).observe(canvas)
+  measure(canvas)
+  plate = Plate()
+  var exposed: Exposure? = none
+  loop {
+    if exposed != @exposure { plate.expose(play.bench.sand, play.lamp) }
+    exposed = @exposure
+    if canvas.width != @pixel_width { resize(canvas) }
+    (painted, width) = (@shown, @pixel_width)
+    scene.paint(pen, painted, plate)
+    await until @shown != painted or exposed != @exposure or @pixel_width != width
+  }
+}
+
+fn measure(canvas: HTMLCanvasElement) {
+  @pixel_width = (F64(canvas.client_width) * window.device_pixel_ratio).to_int_clamped(1, 2400)
+}
+
+fn resize(canvas: HTMLCanvasElement) {
+  canvas.width = @pixel_width
+  canvas.height = (F64(@pixel_width) * layout.height / layout.width).round()
+}
+
+pub view Stage() {
+  <div class="stage">
+    <canvas
+      role="img"
+      aria-label="The pendulum over its light table"
+      on.mount={await keep_painted(element)}
+    ></canvas>
+  </div>
+}

@@ -13,3 +13,8 @@
   width: 840px;
   aspect-ratio: 840 / 770;
 }
+
+.stage canvas {
+  touch-action: none;
+  cursor: grab;
+}

@@ -1,12 +1,12 @@
 // The canvas. It's painted when something in it changes, and is otherwise left alone.
 import browser
+import ./hand
 import ./paint/light_table { Plate }
 import ./paint/scene { Scene }
 import ./play
 import ./rules/bench { Swing }
 import ./rules/lamp { Lamp }
 import ./rules/layout
-import ./rules/vector { Vector }
 
 // These decide what the glass looks like, and are much quicker to compare than the sand is.
 data Exposure { done: List<Swing>, under_way: Swing?, poured: Int, lamp: Lamp }
@@ -18,12 +18,20 @@ live exposure = Exposure {
   lamp: play.lamp,
 }
 
+live grip = hand.held else hand.hovered
+
+// The guide would only hide the sand that has been poured along it.
+live is_aim_poured = play.bench.done.last()?.release == play.aim
+
 live shown = Scene {
   lamp: play.lamp,
   aim: play.aim,
-  funnel: play.bench.spout() else Vector {},
+  funnel: play.funnel,
   fullness: F64(play.bench.sand.in_funnel) / F64(play.bench.sand.total),
-  is_pouring: play.is_swinging,
+  swinging: play.bench.swing_under_way()?.release,
+  shows_guide: not play.is_swinging and not @is_aim_poured,
+  shows_handles: not play.is_swinging and hand.held != :funnel,
+  shows_scale: not play.is_swinging and @grip == :knot,
 }
 
 // The canvas's width in the screen's own pixels.
@@ -59,6 +67,12 @@ pub view Stage() {
     <canvas
       role="img"
       aria-label="The pendulum over its light table"
+      class="grip-{@grip.name}"
+      class.held={hand.held is not none}
+      on.pointerdown={hand.press(event)}
+      on.pointermove={hand.move(event)}
+      on.pointerup={hand.lift(event)}
+      on.pointercancel={hand.lose(event)}
       on.mount={await keep_painted(element)}
     ></canvas>
   </div>

@@ -5,10 +5,22 @@ import ../rules/layout
 import ../rules/release { Release }
 import ../rules/vector { Vector }
 import ./light_table { Plate }
+import ./marks
 import ./rig
 
 // All that the picture shows, apart from the sand on the glass.
-pub data Scene { lamp: Lamp, aim: Release, funnel: Vector, fullness: F64, is_pouring: Bool }
+pub data Scene {
+  lamp: Lamp,
+  aim: Release,
+  funnel: Vector,
+  fullness: F64,
+
+  // The release that the funnel is swinging from, if it's swinging.
+  swinging: Release?,
+  shows_guide: Bool,
+  shows_handles: Bool,
+  shows_scale: Bool,
+}
 
 pub fn paint(pen: CanvasRenderingContext2D, scene: Scene, plate: Plate) {
   pen.reset()
@@ -20,7 +32,10 @@ pub fn paint(pen: CanvasRenderingContext2D, scene: Scene, plate: Plate) {
 
   rig.paint_gantry(pen)
   light_table.paint(pen, plate, scene.lamp)
-  if scene.is_pouring { rig.paint_stream(pen, scene.funnel) }
-  rig.paint_cord(pen, scene.aim.knot, scene.funnel)
+  if scene.shows_guide { marks.paint_guide(pen, scene.aim) }
+  if scene.shows_scale { marks.paint_scale(pen) }
+  if scene.swinging is not none { rig.paint_stream(pen, scene.funnel) }
+  rig.paint_cord(pen, (scene.swinging else scene.aim).knot, scene.funnel)
   rig.paint_funnel(pen, scene.funnel, scene.fullness)
+  if scene.shows_handles { marks.paint_handles(pen, scene.aim) }
 }

@@ -32,3 +32,14 @@ pub fn stroke(pen: CanvasRenderingContext2D, color: Str, width: F64) {
   pen.line_width = width
   pen.stroke()
 }
+
+// A few words on a pale tag, which can be read over anything.
+pub fn label(pen: CanvasRenderingContext2D, text: Str, center: Vector, color: Str) {
+  pen.font = "600 13px system-ui, sans-serif"
+  pen.text_align = :center
+  pen.text_baseline = :middle
+  box(pen, center, pen.measure_text(text).width + 12.0, 19.0, 9.5)
+  fill(pen, "#fffaf0e6")
+  pen.fill_style = color
+  pen.fill_text(text, center.x, center.y + 0.5)
+}

@@ -2,19 +2,53 @@
 
 @palette { color: #f0a648; gray: warm }
 
+:root {
+  --font-heading: "Iowan Old Style", "Palatino Linotype", Palatino, Georgia, serif;
+  --font-size: 15px;
+}
+
 .room {
   display: grid;
-  grid-template-columns: 1fr 22rem;
+  grid-template-rows: auto minmax(0, 1fr);
   height: 100dvh;
+  background: #120f0c;
 }
 
-.stage canvas {
-  display: block;
-  width: 840px;
-  aspect-ratio: 840 / 770;
+.room > header {
+  display: flex;
+  flex-wrap: wrap;
+  align-items: center;
+  justify-content: space-between;
+  gap: 0.25rem 1.5rem;
+  padding: 0.6rem 1.5rem;
+  border-bottom: 1px solid #2a221b;
 }
 
-.stage canvas {
-  touch-action: none;
-  cursor: grab;
+h1, h2 { margin: 0; color: #ffe9c2; font-weight: 500 }
+h1 { font-size: 1.3rem }
+h2 { font-size: 1.5rem }
+
+.workshop {
+  display: grid;
+  grid-template-columns: minmax(0, 1fr) 24rem;
+  height: 100%;
+}
+
+.panel {
+  display: flex;
+  flex-direction: column;
+  gap: 1rem;
+  padding: 1.25rem 1.5rem;
+  overflow-y: auto;
+  border-inline-start: 1px solid #2a221b;
+  background: #19140f;
+}
+
+.panel p { margin: 0 }
+
+@media (width < 46rem) {
+  .room { display: block; height: auto; min-height: 100dvh }
+  .room > header { padding-inline: 1rem }
+  .workshop { grid-template-columns: minmax(0, 1fr); height: auto }
+  .panel { padding: 1rem; border: 0; background: none }
 }

@@ -1,11 +1,20 @@
-import ./play
+import ./controls { AimSliders, KnotControl, SwingButtons, Tally }
+import ./hand
 import ./stage { Stage }
 
 view Page() {
-  <main class="dark room">
-    <Stage/>
-    <aside class="panel">
-      <button class="primary" on.click={play.let_go()}>"Release"</button>
-    </aside>
-  </main>
+  <div class="dark room" on.keydown.escape={hand.cancel()}>
+    <header>
+      <h1>"The Leaking Sand Pendulum"</h1>
+    </header>
+    <main class="workshop">
+      <Stage/>
+      <aside class="panel">
+        <SwingButtons/>
+        <KnotControl/>
+        <AimSliders/>
+        <Tally/>
+      </aside>
+    </main>
+  </div>
 }

@@ -22,6 +22,12 @@ pub fn let_go() {
   @funnel = @aim.pull()
 }
 
+pub fn let_go_or_skip() {
+  if @is_swinging { @bench.finish() } else { let_go() }
+}
+
+pub fn stop() { @bench.stop() }
+
 pub fn take_funnel() {
   @bench.stop()
   @is_in_hand = true

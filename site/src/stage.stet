@@ -63,7 +63,7 @@ fn resize(canvas: HTMLCanvasElement) {
 }
 
 pub view Stage() {
-  <div class="stage">
+  <div class="stage" style.--glow={play.lamp.glow}>
     <canvas
       role="img"
       aria-label="The pendulum over its light table"

@@ -1,0 +1,71 @@
+// Steps that the page tests share. Places are given in cells from the middle of the glass.
+import test_tabs { BrowserTab, TestColor, css, open_tab, wait }
+
+// Few frames make a long swing quick to test.
+pub fn open_page(address: Str = "/") -> BrowserTab {
+  tab = open_tab(address)
+  tab.set_frame_rate(5)
+  tab
+}
+
+pub fn pixel_of(tab: BrowserTab, x: F64, y: F64) -> (F64, F64) {
+  scale = tab.bounding_box(css(".stage canvas")).width / 840.0
+  ((x + 420.0) * scale, (y + 456.0) * scale)
+}
+
+pub fn point(tab: BrowserTab, x: F64, y: F64) {
+  (across, down) = pixel_of(tab, x, y)
+  tab.point_at(css(".stage canvas"), across, down)
+}
+
+// Presses at one place, moves to another, and rests there with the button down.
+pub fn hold(tab: BrowserTab, from: (F64, F64), to: (F64, F64)) {
+  point(tab, from.0, from.1)
+  tab.pointer_down()
+  point(tab, to.0, to.1)
+  wait(500ms)
+}
+
+pub fn drag(tab: BrowserTab, from: (F64, F64), to: (F64, F64)) {
+  hold(tab, from, to)
+  tab.pointer_up()
+}
+
+pub fn color(tab: BrowserTab, x: F64, y: F64) -> TestColor {
+  (across, down) = pixel_of(tab, x, y)
+  tab.color_at(css(".stage canvas"), across, down)
+}
+
+pub fn is_sandy(tab: BrowserTab, x: F64, y: F64) -> Bool { color(tab, x, y).g < 110 }
+
+pub fn is_bare(tab: BrowserTab, x: F64, y: F64) -> Bool { color(tab, x, y).g > 200 }
+
+const sliders: List<Text> = ["Knot", "Pull across", "Pull down", "Flick across", "Flick down"]
+
+// The knot, the pull and the flick, as the sliders show them.
+pub fn aim_of(tab: BrowserTab) -> List<Int> {
+  sliders.map(name => tab.value(name).to_int() else panic("a slider has a number"))
+}
+
+pub fn set_aim(tab: BrowserTab, aim: [Int]) {
+  for i, name in sliders { tab.type(name, "{aim[i]}") }
+}
+
+// A pointer is only as exact as the screen's pixels.
+pub fn is_aimed_near(tab: BrowserTab, aim: [Int]) -> Bool {
+  shown = aim_of(tab)
+  every i in 0..5 { (shown[i] - aim[i]).abs() <= [1, 2, 2, 6, 6][i] }
+}
+
+pub fn pour(tab: BrowserTab, aim: [Int]) {
+  set_aim(tab, aim)
+  tab.click("Release")
+  tab.click("Skip to the end")
+  wait(1s)
+}
+
+// The grains in the funnel, on the glass and off the edge.
+pub fn tally(tab: BrowserTab) -> List<Int> {
+  tab.texts(css(".tally dd"))
+    .map(text => text.replace(",", "").to_int() else panic("it's a number"))
+}

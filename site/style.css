@@ -24,7 +24,7 @@
   border-bottom: 1px solid #2a221b;
 }
 
-h1, h2 { margin: 0; color: #ffe9c2; font-weight: 500 }
+h1, h2 { margin: 0; color: #ffe9c2; font-family: var(--font-heading); font-weight: 500 }
 h1 { font-size: 1.3rem }
 h2 { font-size: 1.5rem }
 

@@ -1,5 +1,6 @@
 import ./controls { AimSliders, KnotControl, SwingButtons, Tally }
 import ./hand
+import ./puzzle_panel
 import ./stage { Stage }
 
 view Page() {
@@ -10,6 +11,10 @@ view Page() {
     <main class="workshop">
       <Stage/>
       <aside class="panel">
+        <puzzle_panel.Picker/>
+        <puzzle_panel.Heading/>
+        <puzzle_panel.Patches/>
+        <puzzle_panel.Outcome/>
         <SwingButtons/>
         <KnotControl/>
         <AimSliders/>

@@ -1,11 +1,12 @@
 // What's on the table, and the passing of time.
 import ./rules/bench { Bench, Swing }
 import ./rules/lamp { Lamp }
+import ./rules/levels
 import ./rules/release { Release, ticks_a_second }
 import ./rules/vector { Vector }
 
 pub var bench = Bench(1)
-pub var aim = Release { knot: 61, pull_x: -300, pull_y: 60, flick_x: 120, flick_y: 230 }
+pub var aim = levels.first_aim
 pub var lamp = Lamp.amber
 
 // The place on the glass that the funnel is over.
@@ -15,6 +16,11 @@ var is_in_hand = false
 pub live is_swinging = @bench.is_swinging()
 
 pub fn set_aim(release: Release) { @aim = release }
+
+pub fn start_over(release: Release) {
+  @bench.sweep()
+  @aim = release
+}
 
 pub fn let_go() {
   @bench.sweep()

@@ -4,6 +4,7 @@ import ./hand
 import ./paint/light_table { Plate }
 import ./paint/scene { Scene }
 import ./play
+import ./quest
 import ./rules/bench { Swing }
 import ./rules/lamp { Lamp }
 import ./rules/layout
@@ -25,12 +26,13 @@ live is_aim_poured = play.bench.done.last()?.release == play.aim
 
 live shown = Scene {
   lamp: play.lamp,
+  readings: quest.readings,
   aim: play.aim,
   funnel: play.funnel,
   fullness: F64(play.bench.sand.in_funnel) / F64(play.bench.sand.total),
   swinging: play.bench.swing_under_way()?.release,
   shows_guide: not play.is_swinging and not @is_aim_poured,
-  shows_handles: not play.is_swinging and hand.held != :funnel,
+  is_at_rest: not play.is_swinging and hand.held != :funnel,
   shows_scale: not play.is_swinging and @grip == :knot,
 }
 

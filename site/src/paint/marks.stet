@@ -11,7 +11,7 @@ const paper = "#ffffffe6"
 const ring_radius = 13.0
 
 // The guide shows only the start of a swing, and the rest is for the player to foresee.
-const guide_ticks = 3 * ticks_a_swing
+const guide_ticks = 4 * ticks_a_swing
 
 // The dots are a tick apart, so they crowd together just where the sand will be thick.
 pub fn paint_guide(pen: CanvasRenderingContext2D, aim: Release) {

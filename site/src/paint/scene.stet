@@ -2,23 +2,26 @@
 import browser
 import ../rules/lamp { Lamp }
 import ../rules/layout
+import ../rules/patch { Reading }
 import ../rules/release { Release }
 import ../rules/vector { Vector }
 import ./light_table { Plate }
 import ./marks
+import ./patches
 import ./rig
 
 // All that the picture shows, apart from the sand on the glass.
 pub data Scene {
   lamp: Lamp,
+  readings: List<Reading>,
   aim: Release,
   funnel: Vector,
   fullness: F64,
 
   // The release that the funnel is swinging from, if it's swinging.
   swinging: Release?,
+  is_at_rest: Bool,
   shows_guide: Bool,
-  shows_handles: Bool,
   shows_scale: Bool,
 }
 
@@ -32,10 +35,16 @@ pub fn paint(pen: CanvasRenderingContext2D, scene: Scene, plate: Plate) {
 
   rig.paint_gantry(pen)
   light_table.paint(pen, plate, scene.lamp)
+
+  // A funnel at rest would hide any patch that's behind it, so then the patches go on top.
+  if not scene.is_at_rest { patches.paint(pen, scene.readings) }
   if scene.shows_guide { marks.paint_guide(pen, scene.aim) }
   if scene.shows_scale { marks.paint_scale(pen) }
   if scene.swinging is not none { rig.paint_stream(pen, scene.funnel) }
   rig.paint_cord(pen, (scene.swinging else scene.aim).knot, scene.funnel)
   rig.paint_funnel(pen, scene.funnel, scene.fullness)
-  if scene.shows_handles { marks.paint_handles(pen, scene.aim) }
+  if scene.is_at_rest {
+    patches.paint(pen, scene.readings)
+    marks.paint_handles(pen, scene.aim)
+  }
 }

@@ -33,13 +33,20 @@ pub fn stroke(pen: CanvasRenderingContext2D, color: Str, width: F64) {
   pen.stroke()
 }
 
-// A few words on a pale tag, which can be read over anything.
-pub fn label(pen: CanvasRenderingContext2D, text: Str, center: Vector, color: Str) {
-  pen.font = "600 13px system-ui, sans-serif"
+const font = "600 13px system-ui, sans-serif"
+
+pub fn write(pen: CanvasRenderingContext2D, text: Str, center: Vector, color: Str) {
+  pen.font = font
   pen.text_align = :center
   pen.text_baseline = :middle
-  box(pen, center, pen.measure_text(text).width + 12.0, 19.0, 9.5)
-  fill(pen, "#fffaf0e6")
   pen.fill_style = color
   pen.fill_text(text, center.x, center.y + 0.5)
+}
+
+// A few words on a pale tag, which can be read over anything.
+pub fn label(pen: CanvasRenderingContext2D, text: Str, center: Vector, color: Str) {
+  pen.font = font
+  box(pen, center, pen.measure_text(text).width + 12.0, 19.0, 9.5)
+  fill(pen, "#fffaf0e6")
+  write(pen, text, center, color)
 }

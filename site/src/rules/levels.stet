@@ -24,8 +24,8 @@ pub const chosen: List<Level> = [
   Level {
     title: "Halo",
     advice: "A flick opens a line into a ring. Let go while moving, or drag the arrow.",
-    release: Release { pull_x: -300, flick_y: 220 },
-    dark: 4,
+    release: Release { pull_x: -240, flick_y: 240 },
+    dark: 5,
     clear: 1,
   },
   Level {

@@ -19,6 +19,9 @@ pub data Reading { patch: Patch, grains: Int }
 
 pub fn Reading.is_met(self) -> Bool { @patch.is_met_by(@grains) }
 
+// How far the grains have come toward the limit, from 0 to 1.
+pub fn Reading.share(self) -> F64 { min(F64(@grains) / F64(max(@patch.limit, 1)), 1.0) }
+
 pub fn read_all(patches: [Patch], sand: Sand) -> List<Reading> {
   claim result.size == patches.size
   claim every i, patch in patches {

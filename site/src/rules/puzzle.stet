@@ -1,7 +1,7 @@
 // A puzzle is made backwards. A release is poured, and the patches are marked on what it drew.
-import ./bench { poured }
+import ./bench { Bench, poured }
 import ./glass { Spot }
-import ./patch { Goal, Patch, are_all_met }
+import ./patch { Goal, Patch, are_all_met, read_all }
 import ./release { Release }
 import ./sand { Sand }
 import ./survey
@@ -34,6 +34,29 @@ pub fn Puzzle.new(solution: Release, dark: Size, clear: Size) -> Puzzle {
   }
 
   Puzzle { solution, patches }
+}
+
+// A miss counts the patches that are too pale, and the clear ones that are spoiled.
+pub type Verdict = untried | pouring | caught | missed(pale: Int, spoiled: Int) | solved
+
+// Only an empty funnel is judged, since a clear patch can be spoiled by the very last swing.
+pub fn Puzzle.judge(self, bench: Bench) -> Verdict {
+  claim (result == :solved) == (bench.sand.in_funnel == 0 and are_all_met(@patches, bench.sand))
+
+  if not bench.is_empty() {
+    return if bench.is_swinging() {
+      :pouring
+    } else if bench.done.is_empty() {
+      :untried
+    } else {
+      :caught
+    }
+  }
+
+  if are_all_met(@patches, bench.sand) { return :solved }
+  unmet = read_all(@patches, bench.sand).filter(reading => not reading.is_met())
+  pale = unmet.count(reading => reading.patch.goal == :darken)
+  :missed(pale, unmet.size - pale)
 }
 
 // The survey only proposes places. This decides what a patch there may ask of the player.

@@ -50,7 +50,7 @@ fn heaps(sand: Sand) -> List<Spot> {
 }
 
 fn weight_of_heap(sample: Sample) -> Int {
-  sample.grains * sample.spot.center().length().to_int_clamped(0, glass.width)
+  sample.grains * sample.spot.center().length().to_int_clamped(0, glass.width).pow(2)
 }
 
 // The bare places, with the most enclosed first. Each has some bare glass to spare round it.

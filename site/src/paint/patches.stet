@@ -1,0 +1,64 @@
+// A puzzle's patches, which are marked on the glass.
+import browser
+import math { tau }
+import ../rules/patch { Reading }
+import ../rules/vector { Vector }
+import ./shapes { circle, fill, stroke, write }
+
+const wanted = "#33200f"
+const clear = "#0c85b8"
+const met = "#14913f"
+const spoiled = "#dc2626"
+
+pub fn paint(pen: CanvasRenderingContext2D, readings: [Reading]) {
+  for index, reading in readings {
+    color = color_of(reading)
+    (center, radius) = (reading.patch.spot.center(), F64(reading.patch.spot.radius))
+    circle(pen, center, radius)
+    fill(
+      pen,
+      "{color}{if reading.patch.goal == :darken and not reading.is_met() { "4d" } else { "21" }}",
+    )
+    match reading.patch.goal {
+      :darken => paint_progress(pen, center, radius, reading.share())
+      :keep_clear => paint_dashes(pen, center, radius, color)
+    }
+
+    paint_letter(pen, center + Vector { x: 0.8, y: -0.8 } * (radius + 3.0), letter(index), color)
+  }
+}
+
+// Patches are lettered, to match them with their figures in the panel.
+pub fn letter(index: Int) -> Text { "{Char(u8('A' + index))}" }
+
+fn color_of(reading: Reading) -> Str {
+  match reading.patch.goal {
+    :darken => if reading.is_met() { met } else { wanted }
+    :keep_clear => if reading.is_met() { clear } else { spoiled }
+  }
+}
+
+// The rim turns green as the patch fills.
+fn paint_progress(pen: CanvasRenderingContext2D, center: Vector, radius: F64, share: F64) {
+  circle(pen, center, radius + 1.5)
+  stroke(pen, wanted, 2.5)
+  if share == 0.0 { return }
+
+  pen.begin_path()
+  pen.arc(center.x, center.y, radius + 2.0, -tau / 4.0, (share - 0.25) * tau)
+  stroke(pen, met, 4.5)
+}
+
+fn paint_dashes(pen: CanvasRenderingContext2D, center: Vector, radius: F64, color: Str) {
+  pen.save()
+  pen.set_line_dash([3.2, 5.2])
+  circle(pen, center, radius + 1.4)
+  stroke(pen, color, 2.5)
+  pen.restore()
+}
+
+fn paint_letter(pen: CanvasRenderingContext2D, center: Vector, text: Str, color: Str) {
+  circle(pen, center, 9.5)
+  fill(pen, color)
+  write(pen, text, center, "white")
+}

@@ -1,0 +1,80 @@
+.picker {
+  display: grid;
+  grid-template-columns: repeat(13, 1fr);
+  gap: 3px;
+
+  button {
+    display: grid;
+    place-items: center;
+    height: 1.7rem;
+    border: 1px solid #3a2f25;
+    border-radius: 5px;
+    color: var(--muted-foreground);
+    font-size: 0.78rem;
+  }
+
+  button:hover { border-color: #8a6a45 }
+  .helped { border-color: #4fae72; color: #8fe0ac }
+  .unaided { border-color: #4fae72; background: #4fae72; color: #08200f; font-weight: 600 }
+  [aria-current="true"] { outline: 2px solid #ffe9c2; outline-offset: -1px }
+  [aria-current="true"]:not(.unaided) { color: #ffe9c2 }
+}
+
+.patches {
+  display: grid;
+  grid-template-columns: 1fr 1fr;
+  gap: 1.25rem;
+
+  h3 { margin: 0 0 0.3rem; font: 500 0.85rem var(--font-sans) }
+  ul { display: grid; gap: 0.2rem; margin: 0; padding: 0; list-style: none }
+}
+
+li {
+  display: flex;
+  align-items: center;
+  gap: 0.3rem;
+  margin: 0;
+  font-size: 0.85rem;
+  font-variant-numeric: tabular-nums;
+  white-space: nowrap;
+
+  b {
+    flex: 0 0 1.25rem;
+    margin-inline-end: 0.15rem;
+    border-radius: 50%;
+    background: var(--tone);
+    color: white;
+    font-size: 0.72rem;
+    line-height: 1.25rem;
+    text-align: center;
+  }
+
+  &.darken { --tone: #5c4127 }
+  &.darken.met { --tone: #14813a; color: #8fe0ac }
+  &.keep_clear { --tone: #cf2424; color: #ff9d94 }
+  &.keep_clear.met { --tone: #0b76a3; color: inherit }
+}
+
+.outcome {
+  display: flex;
+  flex: none;
+  align-items: center;
+  justify-content: space-between;
+  gap: 0.5rem;
+  height: 3.1rem;
+  padding-inline: 0.8rem 0.5rem;
+  border-radius: var(--radius);
+  background: #241c15;
+  font-size: 0.85rem;
+  line-height: 1.25;
+  transition: background 0.4s;
+
+  button { flex: none }
+  &.solved { background: #17502c }
+  &.solved p { font: 1.3rem var(--font-heading) }
+}
+
+@media (pointer: coarse) {
+  .picker { grid-template-columns: repeat(7, 1fr); gap: 6px }
+  .picker button { height: 2.4rem }
+}

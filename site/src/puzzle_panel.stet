@@ -1,0 +1,111 @@
+// What the panel says about a puzzle.
+import icons { Icon }
+import ./paint/patches { letter }
+import ./quest
+import ./rules/levels
+import ./rules/patch { Reading }
+import ./rules/progress { Standing }
+import ./rules/puzzle { Verdict }
+
+pub view Heading() {
+  <hgroup>
+    <h2><span class="muted">"{quest.number}. "</span>{quest.level.title}</h2>
+    <p>{quest.level.advice}</p>
+  </hgroup>
+}
+
+table standing_words(standing: Standing) -> Str {
+  :unsolved => ""
+  :helped   => ", solved with hints"
+  :unaided  => ", solved"
+}
+
+pub view Picker() {
+  <nav class="picker" aria-label="Puzzles">
+    for number in 1..=levels.chosen.size {
+      standing = quest.record.standing(number)
+      <button
+        class="plain {standing.name}"
+        aria-label="Puzzle {number}{standing_words(standing)}"
+        aria-current={number == quest.number}
+        on.click={quest.open(number)}
+      >
+        "{number}"
+      </button>
+    }
+    <button
+      class="plain"
+      aria-label="Wild puzzles"
+      title="Wild puzzles, without end"
+      aria-current={quest.number > levels.chosen.size}
+      on.click={quest.open_wild()}
+    >
+      <Icon name={icons.infinity}/>
+    </button>
+  </nav>
+}
+
+pub view Patches() {
+  <div class="patches">
+    <section aria-label="Darken">
+      <h3>"Darken"</h3>
+      <ul>
+        for index, reading in quest.readings if reading.patch.goal == :darken key index {
+          <Figure index={index} reading={reading} limit="of {reading.patch.limit.with_commas()}"/>
+        }
+      </ul>
+    </section>
+    <section aria-label="Keep clear">
+      <h3>"Keep clear"</h3>
+      <ul>
+        for index, reading in quest.readings if reading.patch.goal == :keep_clear key index {
+          <Figure index={index} reading={reading} limit="({reading.patch.limit} at most)"/>
+        }
+      </ul>
+    </section>
+  </div>
+}
+
+view Figure(index: Int, reading: Reading, limit: Str) {
+  <li class={reading.patch.goal.name} class.met={reading.is_met()}>
+    <b>{letter(index)}</b>
+    " {reading.grains.with_commas()} "
+    <span class="muted">{limit}</span>
+    if reading.is_met() and reading.patch.goal == :darken { <Icon name={icons.check}/> }
+    if not reading.is_met() and reading.patch.goal == :keep_clear { <Icon name={icons.x}/> }
+  </li>
+}
+
+fn say(verdict: Verdict) -> Text {
+  match verdict {
+    :untried => "Every release starts on clean glass."
+    :pouring => "Pouring…"
+    :caught => "Caught. Only an empty funnel counts."
+    :solved => "Solved!"
+    :missed(pale, spoiled) => {
+      faults = [(pale, "too pale"), (spoiled, "spoiled")]
+        .filter(((count, _)) => count > 0)
+        .map(((count, fault)) => "{count.with_noun("patch", "patches")} {fault}")
+      "Not yet: {faults.join(", ")}."
+    }
+  }
+}
+
+pub view Outcome() {
+  live is_solved = quest.verdict == :solved
+
+  <div class="outcome" class.solved={@is_solved}>
+    <p role="status">{say(quest.verdict)}</p>
+    if @is_solved {
+      <button class="small" autofocus on.click={quest.open_next()}>
+        "Next puzzle"
+        <Icon name={icons.arrow_right}/>
+      </button>
+    } else {
+      <button class="small ghost" on.click={quest.take_hint()}>
+        <Icon name={icons.lightbulb}/>
+        if quest.next_hint is some(hint) { "Hint: {hint.name}" } else { "Show again" }
+      </button>
+    }
+  </div>
+}

@@ -1,0 +1,44 @@
+// The puzzle that's being played, and the record of those that have been solved.
+import storage
+import ./play
+import ./rules/levels { Number }
+import ./rules/patch { read_all }
+import ./rules/progress { Hint, Hints, Progress, with_hints }
+
+live saved = storage.slot("progress", Progress {})
+pub live record = @saved.value
+
+pub var number: Number = @record.first_unsolved()
+var hints: Hints = 0
+
+pub live level = levels.level(@number)
+live puzzle = @level.puzzle()
+
+pub live readings = read_all(@puzzle.patches, play.bench.sand)
+pub live verdict = @puzzle.judge(play.bench)
+pub live next_hint = Hint.all.get(@hints)
+
+pub fn open(chosen: Number) {
+  @number = chosen
+  @hints = 0
+  play.start_over(levels.first_aim)
+}
+
+pub fn open_next() {
+  open(@record.first_unsolved(from: Number.of(@number + 1) else 1))
+}
+
+pub fn open_wild() { open(@record.first_unsolved(from: levels.chosen.size + 1)) }
+
+// Each hint also puts back the earlier ones, in case the aim has been moved since.
+pub fn take_hint() {
+  @hints = min(@hints + 1, 3)
+  play.set_aim(with_hints(play.aim, @puzzle.solution, @hints))
+}
+
+task note_solution {
+  run while @verdict == :solved
+
+  (solved, hints_taken) = (@number, @hints)
+  @saved.change(it => it.record(solved, hints_taken))
+}

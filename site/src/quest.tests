@@ -1,0 +1,112 @@
+import test_tabs { BrowserTab, css, wait }
+import ./helpers { aim_of, color, drag, open_page, pour, set_aim, tally }
+import ./rules/bench { poured }
+import ./rules/release { Release }
+
+with test_tabs
+
+const to_and_fro: List<Int> = [0, 270, -130, 0, 0]
+
+fn outcome(tab: BrowserTab) -> Text { tab.texts(css(".outcome p")).join("") }
+
+fn title(tab: BrowserTab) -> Text { tab.texts(css("h2")).join("") }
+
+test "the first puzzle is solved by doing what it says, and stays solved" {
+  tab = open_page()
+  expect title(tab) == "1. To and Fro"
+  drag(tab, (0.0, -54.0), (265.0, -185.0))
+  wait(19s)
+  expect outcome(tab) == "Pouring…" and tab.is_visible("Puzzle 1")
+  wait(2s)
+  expect outcome(tab) == "Solved!" and tab.is_visible("Puzzle 1, solved")
+
+  tab.click("Next puzzle")
+  expect title(tab) == "2. Halo" and tally(tab) == [200_000, 0, 0]
+  tab.reload()
+  expect title(tab) == "2. Halo" and tab.is_visible("Puzzle 1, solved")
+}
+
+test "each patch shows the grains that lie in it" {
+  tab = open_page()
+  pour(tab, [3, 250, -130, 20, 0])
+
+  sand = poured(Release { knot: 3, pull_x: 250, pull_y: -130, flick_x: 20 })
+  shown = tab.texts(css(".patches li"))
+  expect shown.size == 4
+  for i, patch in levels.level(1).puzzle().patches {
+    var grains = 0
+    for row, cells in sand.rows {
+      for column, count in cells {
+        gap = F64(column - patch.spot.column).hypot(F64(row - patch.spot.row))
+        if gap <= F64(patch.spot.radius) { grains += count }
+      }
+    }
+
+    limit = if i < 2 { "of {patch.limit.with_commas()}" } else { "(50 at most)" }
+    expect shown[i] == "{["A", "B", "C", "D"][i]} {grains.with_commas()} {limit}"
+  }
+}
+
+test "a miss says what's wrong, and the next try starts on clean glass" {
+  tab = open_page()
+  pour(tab, [0, 0, 0, 0, 0])
+  expect outcome(tab) == "Not yet: 2 patches too pale."
+
+  // This line runs through D, and passes between A and C.
+  pour(tab, [0, 208, -176, 0, 0])
+  expect outcome(tab) == "Not yet: 2 patches too pale, 1 patch spoiled."
+  expect tab.is_visible("Puzzle 1")
+  pour(tab, to_and_fro)
+  expect outcome(tab) == "Solved!" and tally(tab) == [0, 200_000, 0]
+}
+
+test "a patch is drawn where it's judged, and its color follows its sand" {
+  tab = open_page()
+  tab.click("Puzzle 2")
+  eye = levels.level(2).puzzle().patches[5].spot.center()
+  clear = color(tab, eye.x + 13.0, eye.y + 9.0)
+  expect clear.b > clear.r + 10
+
+  // This swing runs through the patch, and leaves the place that's looked at bare.
+  pour(tab, [0, eye.x.to_int_clamped(), eye.y.to_int_clamped() - 8, 0, 0])
+  spoiled = color(tab, eye.x + 13.0, eye.y + 9.0)
+  expect spoiled.r > spoiled.b + 10
+}
+
+test "a swing that's caught isn't judged, even if every patch is met" {
+  tab = open_page()
+  set_aim(tab, to_and_fro)
+  tab.click("Release")
+  wait(19s)
+  tab.click("Catch")
+  expect tab.count(css(".patches .met")) == 4
+  expect outcome(tab) == "Caught. Only an empty funnel counts." and tab.is_visible("Puzzle 1")
+}
+
+test "three hints give the answer, and the puzzle is marked as helped" {
+  tab = open_page()
+  tab.click("Puzzle 8")
+  tab.click("Hint: knot")
+  expect aim_of(tab) == [60, -170, -170, 0, 0]
+  tab.click("Hint: pull")
+  expect aim_of(tab) == [60, 310, 0, 0, 0]
+  tab.click("Hint: flick")
+  expect aim_of(tab) == [60, 310, 0, 0, 240]
+  tab.type("Knot", "5")
+  tab.click("Show again")
+  pour(tab, aim_of(tab))
+  expect outcome(tab) == "Solved!" and tab.is_visible("Puzzle 8, solved with hints")
+  tab.click("Next puzzle")
+  expect title(tab) == "9. Ribbon" and tab.is_visible("Hint: knot")
+}
+
+test "changing puzzles in the middle of a swing leaves nothing of it" {
+  tab = open_page()
+  set_aim(tab, to_and_fro)
+  tab.click("Release")
+  wait(3s)
+  tab.click("Wild puzzles")
+  wait(20s)
+  expect title(tab) == "13. Wild Swing" and tally(tab) == [200_000, 0, 0]
+  expect tab.count(css(".picker .unsolved")) == 12
+}

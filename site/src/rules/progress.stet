@@ -1,0 +1,46 @@
+// Which puzzles someone has solved, and with how much help.
+import json { Json }
+import ./levels { Number }
+import ./release { Release }
+
+// The hints give away a puzzle's release, a part at a time and in this order.
+pub type Hint = knot | pull | flick
+
+pub type Hints = Int where 0 <= it <= 3
+
+pub fn with_hints(aim: Release, solution: Release, hints: Hints) -> Release {
+  claim if hints == 3 { result == solution }
+
+  match hints {
+    0 => aim
+    1 => Release { ..aim, knot: solution.knot }
+    2 => Release { ..solution, flick_x: aim.flick_x, flick_y: aim.flick_y }
+    else => solution
+  }
+}
+
+pub type Standing = unsolved | helped | unaided
+
+// `best` has the fewest hints that each solved puzzle took.
+pub data Progress { best: Map<Int, Hints> = Map() }
+pub Progress is Json
+
+pub fn Progress.record(edit self, number: Number, hints: Hints) {
+  claim @best.get(number) is some(fewest) and fewest <= hints
+
+  // Solving a puzzle never makes any record worse.
+  claim every other, before in old @best { @best.get(other) is some(after) and after <= before }
+
+  @best[number] = min(hints, @best.get(number) else hints)
+}
+
+pub fn Progress.standing(self, number: Number) -> Standing {
+  hints = @best.get(number) else return :unsolved
+  if hints == 0 { :unaided } else { :helped }
+}
+
+pub fn Progress.first_unsolved(self, from: Number = 1) -> Number {
+  var number = from
+  while @best.has(number) { number = Number.of(number + 1) else break }
+  number
+}

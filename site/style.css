@@ -28,6 +28,8 @@ h1, h2 { margin: 0; color: #ffe9c2; font-family: var(--font-heading); font-weigh
 h1 { font-size: 1.3rem }
 h2 { font-size: 1.5rem }
 
+main > [role="tabpanel"] { height: 100%; margin: 0; padding: 0 }
+
 .workshop {
   display: grid;
   grid-template-columns: minmax(0, 1fr) 24rem;

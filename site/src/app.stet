@@ -1,25 +1,59 @@
+import widgets/tabs
+import widgets/toasts
 import ./controls { AimSliders, KnotControl, SwingButtons, Tally }
 import ./hand
+import ./play { Mode }
 import ./puzzle_panel
 import ./stage { Stage }
+import ./studio_panel
+
+fn switch_to(mode: Mode) {
+  hand.cancel()
+  play.switch_to(mode)
+}
 
 view Page() {
   <div class="dark room" on.keydown.escape={hand.cancel()}>
     <header>
       <h1>"The Leaking Sand Pendulum"</h1>
+      <tabs.Tabs
+        id="modes"
+        aria-label="Modes"
+        items={Mode.all}
+        selected={play.mode}
+        on.select={switch_to(value)}
+      >
+        view label(mode) { {mode.label} }
+      </tabs.Tabs>
     </header>
-    <main class="workshop">
-      <Stage/>
-      <aside class="panel">
-        <puzzle_panel.Picker/>
-        <puzzle_panel.Heading/>
-        <puzzle_panel.Patches/>
-        <puzzle_panel.Outcome/>
-        <SwingButtons/>
-        <KnotControl/>
-        <AimSliders/>
-        <Tally/>
-      </aside>
+    <main>
+      <tabs.Panel id="modes"><Workshop/></tabs.Panel>
     </main>
+    <toasts.ToastList/>
+  </div>
+}
+
+view Workshop() {
+  <div class="workshop">
+    <Stage/>
+    <aside class="panel">
+      match play.mode {
+        :puzzles => {
+          <puzzle_panel.Picker/>
+          <puzzle_panel.Heading/>
+          <puzzle_panel.Patches/>
+          <puzzle_panel.Outcome/>
+        }
+        :free => {
+          <studio_panel.Heading/>
+          <studio_panel.Lamps/>
+          <studio_panel.Tools/>
+        }
+      }
+      <SwingButtons/>
+      <KnotControl/>
+      <AimSliders/>
+      <Tally/>
+    </aside>
   </div>
 }

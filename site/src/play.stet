@@ -1,13 +1,26 @@
 // What's on the table, and the passing of time.
 import ./rules/bench { Bench, Swing }
+import ./rules/drawing { Drawing }
 import ./rules/lamp { Lamp }
 import ./rules/levels
 import ./rules/release { Release, ticks_a_second }
 import ./rules/vector { Vector }
 
+pub table Mode | label: Str {
+  puzzles      | "Puzzles"
+  free         | "Free drawing"
+}
+
+const first_free_aim = Release { knot: 3, pull_x: -300, pull_y: 60, flick_x: 60, flick_y: 220 }
+
+pub var mode = Mode.puzzles
 pub var bench = Bench(1)
 pub var aim = levels.first_aim
 pub var lamp = Lamp.amber
+
+// Each mode has a table of its own, which waits here while another is in use.
+data Station { bench: Bench, aim: Release, lamp: Lamp = :amber }
+var parked = Map<Mode, Station>()
 
 // The place on the glass that the funnel is over.
 pub var funnel = Vector {}
@@ -15,24 +28,57 @@ var is_in_hand = false
 
 pub live is_swinging = @bench.is_swinging()
 
+pub fn switch_to(next: Mode) {
+  if next == @mode { return }
+
+  station = @parked.swap_remove(next) else new_station(next)
+  @parked[@mode] = Station { bench: @bench, aim: @aim, lamp: @lamp }
+  @mode = next
+  @bench = station.bench
+  @aim = station.aim
+  @lamp = station.lamp
+}
+
+fn new_station(for_mode: Mode) -> Station {
+  match for_mode {
+    :puzzles => Station { bench: Bench(1), aim: levels.first_aim }
+    :free => Station { bench: Bench(drawing.measures), aim: first_free_aim }
+  }
+}
+
 pub fn set_aim(release: Release) { @aim = release }
+
+pub fn set_lamp(chosen: Lamp) { @lamp = chosen }
 
 pub fn start_over(release: Release) {
   @bench.sweep()
   @aim = release
 }
 
+// Starts to pour a drawing again, on clean glass.
+pub fn load(saved: Drawing) {
+  @bench = saved.lined_up()
+  @lamp = saved.lamp
+  @aim = saved.swings.last()?.release else @aim
+}
+
+// A puzzle is solved by one release, so only a free drawing keeps its earlier sand.
 pub fn let_go() {
-  @bench.sweep()
+  @bench.stop()
+  if @mode != :free or @bench.is_empty() { @bench.sweep() }
   @bench.add(Swing { release: @aim })
   @funnel = @aim.pull()
 }
 
 pub fn let_go_or_skip() {
-  if @is_swinging { @bench.finish() } else { let_go() }
+  if @is_swinging { skip() } else { let_go() }
 }
 
+pub fn skip() { @bench.finish() }
+
 pub fn stop() { @bench.stop() }
+
+pub fn undo() { @bench.undo() }
 
 pub fn take_funnel() {
   @bench.stop()

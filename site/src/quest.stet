@@ -2,8 +2,9 @@
 import storage
 import ./play
 import ./rules/levels { Number }
-import ./rules/patch { read_all }
+import ./rules/patch { Reading, read_all }
 import ./rules/progress { Hint, Hints, Progress, with_hints }
+import ./rules/puzzle { Verdict }
 
 live saved = storage.slot("progress", Progress {})
 pub live record = @saved.value
@@ -14,8 +15,17 @@ var hints: Hints = 0
 pub live level = levels.level(@number)
 live puzzle = @level.puzzle()
 
-pub live readings = read_all(@puzzle.patches, play.bench.sand)
-pub live verdict = @puzzle.judge(play.bench)
+// Sand that's poured in another mode has nothing to do with the puzzle.
+live is_playing = play.mode == :puzzles
+
+pub live readings: List<Reading> = if @is_playing {
+  read_all(@puzzle.patches, play.bench.sand)
+} else {
+  []
+}
+
+pub live verdict: Verdict = if @is_playing { @puzzle.judge(play.bench) } else { :untried }
+
 pub live next_hint = Hint.all.get(@hints)
 
 pub fn open(chosen: Number) {

@@ -120,9 +120,8 @@ pub fn Bench.sweep(edit self) {
 pub fn Bench.undo(edit self) {
   claim @sand.total == old @sand.total
 
-  @stop()
   var kept = copy @done
-  _ = kept.pop()
+  if not @is_swinging() { _ = kept.pop() }
   @sweep()
   for swing in kept {
     invariant @sand.total == old @sand.total

@@ -69,10 +69,13 @@ test "undo takes back the latest swing, even one that's under way" {
   bench.add(Swing { release: diagonal, ticks: 90 })
   bench.finish()
   before = copy bench
-  bench.add(Swing { release: pretzel })
-  bench.advance(70)
-  bench.undo()
-  expect bench == before
+  for ticks in [70, 0] {
+    bench.add(Swing { release: pretzel })
+    bench.advance(ticks)
+    bench.undo()
+    expect bench == before
+  }
+
   bench.undo()
   bench.undo()
   expect bench == Bench(2)

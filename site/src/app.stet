@@ -1,6 +1,8 @@
 import widgets/tabs
 import widgets/toasts
+import widgets/tooltips
 import ./controls { AimSliders, KnotControl, SwingButtons, Tally }
+import ./gallery_screen { GalleryScreen }
 import ./hand
 import ./play { Mode }
 import ./puzzle_panel
@@ -27,9 +29,12 @@ view Page() {
       </tabs.Tabs>
     </header>
     <main>
-      <tabs.Panel id="modes"><Workshop/></tabs.Panel>
+      <tabs.Panel id="modes">
+        if play.mode == :gallery { <GalleryScreen/> } else { <Workshop/> }
+      </tabs.Panel>
     </main>
     <toasts.ToastList/>
+    <tooltips.Tooltips/>
   </div>
 }
 
@@ -44,7 +49,7 @@ view Workshop() {
           <puzzle_panel.Patches/>
           <puzzle_panel.Outcome/>
         }
-        :free => {
+        :free | :gallery => {
           <studio_panel.Heading/>
           <studio_panel.Lamps/>
           <studio_panel.Tools/>

@@ -9,6 +9,7 @@ import ./rules/vector { Vector }
 pub table Mode | label: Str {
   puzzles      | "Puzzles"
   free         | "Free drawing"
+  gallery      | "Gallery"
 }
 
 const first_free_aim = Release { knot: 3, pull_x: -300, pull_y: 60, flick_x: 60, flick_y: 220 }
@@ -41,7 +42,7 @@ pub fn switch_to(next: Mode) {
 
 fn new_station(for_mode: Mode) -> Station {
   match for_mode {
-    :puzzles => Station { bench: Bench(1), aim: levels.first_aim }
+    :puzzles | :gallery => Station { bench: Bench(1), aim: levels.first_aim }
     :free => Station { bench: Bench(drawing.measures), aim: first_free_aim }
   }
 }

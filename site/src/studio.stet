@@ -1,22 +1,67 @@
-// Free drawing: the swings that are layered on the glass, and ways to take them back.
+// Free drawing: the swings that are layered on the glass, and the gallery that they're saved in.
+import storage
 import widgets/toasts
 import ./play
+import ./rules/bench { Swing }
 import ./rules/drawing { Drawing }
+import ./rules/gallery { Gallery }
+
+live saved = storage.slot("gallery", Gallery {})
+pub live drawings = @saved.value.drawings
 
 // A swing that's under way isn't part of the drawing until it ends.
-pub live current = Drawing { swings: play.bench.done, lamp: play.lamp }
+live current = Drawing { swings: play.bench.done, lamp: play.lamp }
 
 pub live is_blank = play.bench.sand.in_funnel == play.bench.sand.total
+pub live is_saved = not play.is_swinging and @drawings.has(@current) and not @saved.has_failed
+pub live can_save = not (@is_blank or play.is_swinging or @is_saved)
 
-pub action sweep() {
+// The swings of the last drawing that was finished or opened. It isn't saved by itself again, or it
+// would come back after being deleted.
+var last_finished: List<Swing> = []
+
+task save_when_finished {
+  run while play.mode == :free and play.bench.is_empty()
+
+  if @last_finished != play.bench.done { save() }
+  @last_finished = play.bench.done
+}
+
+pub fn save() { keep(@current) }
+
+fn keep(drawing: Drawing) { @saved.change(it => it.keep(drawing)) }
+
+pub action delete(drawing: Drawing) {
   overlap if running
 
-  play.stop()
-  swept = @current
+  @saved.change(it => it.remove(drawing))
+  if await toasts.show_with_button("The drawing was deleted.", "Keep it") { keep(drawing) }
+}
+
+pub fn sweep() {
+  set_aside("The sand is back in the funnel.")
   play.start_over(play.aim)
-  if await toasts.show_with_button("The sand is back in the funnel.", "Put it back") {
-    play.switch_to(:free)
-    play.load(swept)
+}
+
+// Pours a drawing again on the free table, in place of whatever is there.
+pub fn open(drawing: Drawing) {
+  play.switch_to(:free)
+  set_aside("Your unsaved drawing was swept away.")
+  @last_finished = drawing.swings
+  play.load(drawing)
+}
+
+// Call this before the glass is cleared. It offers a way back, unless nothing would be lost.
+fn set_aside(notice: Str) {
+  play.stop()
+  if @can_save { offer_to_restore(@current, notice) }
+}
+
+action offer_to_restore(drawing: Drawing, notice: Text) {
+  overlap if running
+
+  if await toasts.show_with_button(notice, "Put it back") {
+    open(drawing)
     play.skip()
   }
 }

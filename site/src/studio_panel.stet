@@ -7,9 +7,13 @@ import ./studio
 pub view Heading() {
   <hgroup>
     <h2>"Free drawing"</h2>
-    <p>
-      "The funnel holds enough for three swings, one over another. "
-      "Catch a swing early, and its sand is left for more."
+    <p role="status">
+      if play.bench.is_empty() {
+        if studio.is_saved { "Finished and saved. " } else { "Finished. " }
+        "The next release sweeps the glass, and starts a new drawing."
+      } else {
+        "Lay up to three whole swings over each other, or catch them early and fit in more."
+      }
     </p>
   </hgroup>
 }
@@ -34,6 +38,10 @@ pub view Tools() {
     <button disabled={studio.is_blank} on.click={studio.sweep()}>
       <Icon name={icons.paintbrush}/>
       "Sweep"
+    </button>
+    <button disabled={not studio.can_save} on.click={studio.save()}>
+      <Icon name={if studio.is_saved { icons.check } else { icons.bookmark }}/>
+      if studio.is_saved { "Saved" } else { "Save" }
     </button>
   </div>
 }

@@ -1,0 +1,47 @@
+.gallery {
+  height: 100%;
+  padding: clamp(1rem, 3vw, 2.5rem);
+  overflow-y: auto;
+  outline: none;
+}
+
+ul {
+  display: grid;
+  grid-template-columns: repeat(auto-fill, minmax(min(100%, 22rem), 1fr));
+  gap: 2rem;
+  margin: 0;
+  padding: 0;
+  list-style: none;
+}
+
+li { margin: 0 }
+
+canvas {
+  display: block;
+  width: 100%;
+  height: auto;
+  border: 8px solid #3d281a;
+  border-radius: 8px;
+  background: #241c15;
+  box-shadow: 0 0 40px color-mix(in srgb, var(--glow) 18%, transparent);
+}
+
+.caption {
+  display: flex;
+  align-items: center;
+  margin-top: 0.5rem;
+
+  p { flex: 1; margin: 0 }
+  small { display: block }
+}
+
+.nothing {
+  display: grid;
+  place-content: center;
+  justify-items: center;
+  gap: 1rem;
+  min-height: 60dvh;
+  text-align: center;
+
+  p { margin: 0 }
+}

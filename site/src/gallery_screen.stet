@@ -1,0 +1,62 @@
+// The saved drawings, each of which is poured again to make its picture.
+import browser
+import icons { Icon }
+import worker
+import ./play
+import ./rules/drawing { Drawing }
+import ./rules/glass
+import ./studio
+
+pub view GalleryScreen() {
+  <div class="gallery" tabindex="-1">
+    if studio.drawings.is_empty() {
+      <div class="nothing">
+        <h2>"No drawings yet"</h2>
+        <p class="muted">
+          "A free drawing is saved here when its funnel runs empty, or when you press Save."
+        </p>
+        <button class="primary" on.click={play.switch_to(:free)}>"Make one"</button>
+      </div>
+    } else {
+      <ul>
+        for index, drawing in studio.drawings key drawing.code() {
+          <Card drawing={drawing} name="Drawing {studio.drawings.size - index}"/>
+        }
+      </ul>
+    }
+  </div>
+}
+
+view Card(drawing: Drawing, name: Str) {
+  <li style.--glow={drawing.lamp.glow}>
+    <canvas
+      width={glass.width}
+      height={glass.height}
+      role="img"
+      aria-label={name}
+      on.mount={await develop(element, drawing)}
+    ></canvas>
+    <div class="caption">
+      <p>{name}<small class="muted">{drawing.caption()}</small></p>
+      <Tool icon={icons.play} label="Pour it again" on.press={studio.open(drawing)}/>
+      <Tool icon={icons.trash_2} label="Delete" on.press={studio.delete(drawing)}/>
+    </div>
+  </li>
+}
+
+view Tool(icon: icons.Drawing, label: Str, on.press) {
+  <button class="ghost icon" aria-label={label} data-tip={label} on.click={on.press()}>
+    <Icon name={icon}/>
+  </button>
+}
+
+fn develop(canvas: HTMLCanvasElement, drawing: Drawing) {
+  image = await image_of(drawing)
+  if canvas.get_context("2d") is some(pen) { pen.put_image_data(image, 0, 0) }
+}
+
+// A gallery has millions of grains to pour, so that's done off the page's thread if it can be.
+fn image_of(drawing: Drawing) -> ImageData {
+  pixels = await worker.run(() => drawing.picture()) else drawing.picture()
+  ImageData(Uint8ClampedArray(pixels), glass.width, glass.height)
+}

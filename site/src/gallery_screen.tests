@@ -1,0 +1,96 @@
+import test_tabs { BrowserTab, css, role, wait }
+import ./helpers { is_sandy, open_page, pour, tally }
+
+with test_tabs
+
+const across: List<Int> = [0, 300, 0, 0, 0]
+const down: List<Int> = [0, 0, 230, 0, 0]
+
+fn with_saved(aim: [Int]) -> BrowserTab {
+  tab = open_page()
+  tab.click("Free drawing")
+  pour(tab, aim)
+  tab.click("Save")
+  tab
+}
+
+fn captions(tab: BrowserTab) -> List<Text> {
+  tab.click("Gallery")
+  wait(1s)
+  tab.texts(css(".caption small"))
+}
+
+// The green of a drawing's picture, at a share of its width and height.
+fn green(tab: BrowserTab, name: Str, x: F64, y: F64) -> Int {
+  box = tab.bounding_box(role(:img, name))
+  tab.color_at(role(:img, name), box.width * x, box.height * y).g
+}
+
+test "saved drawings outlast a reload, and each has its own picture" {
+  tab = with_saved(across)
+  expect tab.is_disabled("Saved")
+  tab.click("Sweep")
+  pour(tab, down)
+  pour(tab, [60, 0, 200, 0, 0])
+  tab.click("Save")
+  tab.reload()
+  expect captions(tab) == ["2 swings, 400,000 grains", "1 swing, 200,000 grains"]
+  expect green(tab, "Drawing 1", 0.3, 0.5) < 110 and green(tab, "Drawing 1", 0.5, 0.3) > 200
+  expect green(tab, "Drawing 2", 0.3, 0.5) > 200 and green(tab, "Drawing 2", 0.5, 0.3) < 110
+}
+
+test "a finished drawing saves itself, and stays deleted" {
+  tab = open_page()
+  expect captions(tab).is_empty() and tab.is_visible("No drawings yet")
+  tab.click("Make one")
+  for _ in 0..3 { pour(tab, across) }
+  expect tab.has_text(css(".panel"), "Finished and saved.")
+  expect captions(tab) == ["3 swings, 600,000 grains"]
+  tab.click("Delete")
+  tab.click("Free drawing")
+  expect not tab.has_text(css(".panel"), "Finished and saved.") and tab.is_enabled("Save")
+  expect captions(tab).is_empty()
+}
+
+test "a deleted drawing can be kept after all" {
+  tab = with_saved(across)
+  tab.click("Gallery")
+  tab.click("Delete")
+  tab.click("Keep it")
+  expect captions(tab).size == 1
+}
+
+test "pouring a drawing again doesn't cost the unsaved one that's on the table" {
+  tab = with_saved(across)
+  tab.click("Sweep")
+  pour(tab, down)
+  pour(tab, down)
+  tab.click("Gallery")
+  tab.click("Pour it again")
+  wait(5s)
+  expect 40_000 < tally(tab)[1] <= 50_000
+  tab.click("Skip to the end")
+  expect is_sandy(tab, -150.0, 0.0) and tab.is_disabled("Saved")
+
+  tab.click("Put it back")
+  wait(1s)
+  expect tally(tab) == [200_000, 400_000, 0] and is_sandy(tab, 0.0, 120.0)
+}
+
+test "a drawing isn't called saved when the browser has no room for it" {
+  tab = open_page()
+  tab.set_storage_full(true)
+  tab.click("Free drawing")
+  for _ in 0..3 { pour(tab, across) }
+  expect not tab.has_text(css(".panel"), "Finished and saved.")
+  tab.set_storage_full(false)
+  tab.click("Save")
+  tab.reload()
+  expect captions(tab).size == 1
+}
+
+test "two tabs save into one gallery" {
+  first = with_saved(across)
+  second = with_saved(down)
+  expect captions(first).size == 2 and captions(second).size == 2
+}

@@ -1,0 +1,23 @@
+// The drawings that someone has saved, with the newest first.
+import json { Json }
+import ./drawing { Drawing }
+
+pub data Gallery { drawings: List<Drawing> = [] }
+pub Gallery is Json
+
+pub fn Gallery.keep(edit self, drawing: Drawing) {
+  claim @drawings.has(drawing)
+
+  // Saving one drawing never loses another, and saving it twice doesn't hang it twice.
+  claim every other in old @drawings { @drawings.has(other) }
+  claim if (old @drawings).has(drawing) { identical(self, old self) }
+
+  if not @drawings.has(drawing) { @drawings.insert(0, drawing) }
+}
+
+pub fn Gallery.remove(edit self, drawing: Drawing) {
+  claim not @drawings.has(drawing)
+  claim every other in old @drawings { other == drawing or @drawings.has(other) }
+
+  @drawings.retain(other => other != drawing)
+}

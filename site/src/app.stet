@@ -6,8 +6,11 @@ import ./gallery_screen { GalleryScreen }
 import ./hand
 import ./play { Mode }
 import ./puzzle_panel
+import ./sharing
 import ./stage { Stage }
 import ./studio_panel
+
+task arrive { sharing.open_linked_drawing() }
 
 fn switch_to(mode: Mode) {
   hand.cancel()

@@ -1,10 +1,10 @@
 // The saved drawings, each of which is poured again to make its picture.
 import browser
 import icons { Icon }
-import worker
 import ./play
 import ./rules/drawing { Drawing }
 import ./rules/glass
+import ./sharing
 import ./studio
 
 pub view GalleryScreen() {
@@ -39,6 +39,8 @@ view Card(drawing: Drawing, name: Str) {
     <div class="caption">
       <p>{name}<small class="muted">{drawing.caption()}</small></p>
       <Tool icon={icons.play} label="Pour it again" on.press={studio.open(drawing)}/>
+      <Tool icon={icons.link} label="Copy a link" on.press={sharing.copy_link(drawing)}/>
+      <Tool icon={icons.download} label="Download a picture" on.press={sharing.download(drawing)}/>
       <Tool icon={icons.trash_2} label="Delete" on.press={studio.delete(drawing)}/>
     </div>
   </li>
@@ -51,12 +53,6 @@ view Tool(icon: icons.Drawing, label: Str, on.press) {
 }
 
 fn develop(canvas: HTMLCanvasElement, drawing: Drawing) {
-  image = await image_of(drawing)
+  image = await sharing.image_of(drawing)
   if canvas.get_context("2d") is some(pen) { pen.put_image_data(image, 0, 0) }
-}
-
-// A gallery has millions of grains to pour, so that's done off the page's thread if it can be.
-fn image_of(drawing: Drawing) -> ImageData {
-  pixels = await worker.run(() => drawing.picture()) else drawing.picture()
-  ImageData(Uint8ClampedArray(pixels), glass.width, glass.height)
 }

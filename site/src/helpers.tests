@@ -2,8 +2,8 @@
 import test_tabs { BrowserTab, TestColor, css, open_tab, wait }
 
 // Few frames make a long swing quick to test.
-pub fn open_page(address: Str = "/") -> BrowserTab {
-  tab = open_tab(address)
+pub fn open_page(address: Str = "/", browser: Str = "tab") -> BrowserTab {
+  tab = open_tab(address, browser: browser)
   tab.set_frame_rate(5)
   tab
 }

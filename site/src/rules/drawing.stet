@@ -1,15 +1,20 @@
 // A drawing is kept as the swings that made it, since pouring them again lays the very same grains.
 import json { Json }
-import ./bench { Bench, Swing }
+import ./bench { Bench, Swing, Ticks, longest_swing }
+import ./knot { Knot }
 import ./lamp { Lamp }
-import ./release { Release }
+import ./release { Flick, PullX, PullY, Release }
 import ./spout { grains_a_tick }
 
 // There's enough sand for this many whole swings, or for more that are caught early.
 pub const measures = 3
 
-pub data Drawing { swings: List<Swing>, lamp: Lamp }
+pub data Drawing { swings: List<Swing>, lamp: Lamp } where has_sand_for(swings)
 pub Drawing is Json
+
+fn has_sand_for(swings: [Swing]) -> Bool {
+  swings.sum(swing => Int(swing.ticks)) <= measures * longest_swing
+}
 
 // A bench with clean glass, and the drawing's swings lined up.
 pub fn Drawing.lined_up(self) -> Bench {
@@ -35,6 +40,28 @@ pub fn Drawing.caption(self) -> Text {
 pub fn Drawing.code(self) -> Text { "{@lamp.name}_{@swings.map(swing_code).join("_")}" }
 
 fn swing_code(swing: Swing) -> Text {
-  Release { knot, pull_x, pull_y, flick_x, flick_y } = swing.release
-  "{knot}.{pull_x}.{pull_y}.{flick_x}.{flick_y}.{swing.ticks}"
+  Release { knot: notch, pull_x, pull_y, flick_x, flick_y } = swing.release
+  "{notch}.{pull_x}.{pull_y}.{flick_x}.{flick_y}.{swing.ticks}"
+}
+
+// A code may come from a link, and so may be anything.
+pub fn from_code(code: Str) -> Drawing? {
+  (lamp_name, rest) = code.cut('_')
+  var swings = List<Swing>()
+  for part in (try rest).split('_') { swings.push(try swing_from_code(part)) }
+  if not has_sand_for(swings) { return none }
+  Drawing { swings, lamp: try Lamp.from_name(lamp_name) }
+}
+
+fn swing_from_code(code: Str) -> Swing? {
+  [notch, pull_x, pull_y, flick_x, flick_y, ticks] = code.split('.').list() else return none
+  release = Release {
+    knot: try Knot.of(try notch.to_int()),
+    pull_x: try PullX.of(try pull_x.to_int()),
+    pull_y: try PullY.of(try pull_y.to_int()),
+    flick_x: try Flick.of(try flick_x.to_int()),
+    flick_y: try Flick.of(try flick_y.to_int()),
+  }
+
+  Swing { release, ticks: try Ticks.of(try ticks.to_int()) }
 }

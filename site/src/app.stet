@@ -4,13 +4,19 @@ import widgets/tooltips
 import ./controls { AimSliders, KnotControl, SwingButtons, Tally }
 import ./gallery_screen { GalleryScreen }
 import ./hand
+import ./intro { Intro }
+import ./keys
 import ./play { Mode }
-import ./puzzle_panel
+import ./puzzle_panel { PuzzlePanel }
+import ./quest
 import ./sharing
 import ./stage { Stage }
-import ./studio_panel
+import ./studio_panel { StudioPanel }
 
-task arrive { sharing.open_linked_drawing() }
+task arrive {
+  if not quest.record.best.is_empty() { play.switch_to(:puzzles) }
+  sharing.open_linked_drawing()
+}
 
 fn switch_to(mode: Mode) {
   hand.cancel()
@@ -18,7 +24,7 @@ fn switch_to(mode: Mode) {
 }
 
 view Page() {
-  <div class="dark room" on.keydown.escape={hand.cancel()}>
+  <div class="dark room" on.keydown={keys.press(event)}>
     <header>
       <h1>"The Leaking Sand Pendulum"</h1>
       <tabs.Tabs
@@ -45,22 +51,15 @@ view Workshop() {
   <div class="workshop">
     <Stage/>
     <aside class="panel">
-      match play.mode {
-        :puzzles => {
-          <puzzle_panel.Picker/>
-          <puzzle_panel.Heading/>
-          <puzzle_panel.Patches/>
-          <puzzle_panel.Outcome/>
-        }
-        :free | :gallery => {
-          <studio_panel.Heading/>
-          <studio_panel.Lamps/>
-          <studio_panel.Tools/>
-        }
+      if play.mode == :intro {
+        <Intro/>
+        <keys.KeyList/>
+      } else {
+        if play.mode == :puzzles { <PuzzlePanel/> } else { <StudioPanel/> }
+        <SwingButtons/>
+        <KnotControl/>
+        <AimSliders/>
       }
-      <SwingButtons/>
-      <KnotControl/>
-      <AimSliders/>
       <Tally/>
     </aside>
   </div>

@@ -1,10 +1,10 @@
 import test_tabs { css, wait }
-import ./helpers { aim_of, is_bare, is_sandy, open_page, pour, set_aim, tally }
+import ./helpers { aim_of, is_bare, is_sandy, open_puzzles, pour, set_aim, tally }
 
 with test_tabs
 
 test "the tally accounts for every grain, all through a swing that spills" {
-  tab = open_page()
+  tab = open_puzzles()
   total = tally(tab)[0]
   set_aim(tab, [0, 380, 0, 0, 400])
   tab.click("Release")
@@ -19,7 +19,7 @@ test "the tally accounts for every grain, all through a swing that spills" {
 }
 
 test "the knot's buttons set its slider, and the drawing follows it" {
-  tab = open_page()
+  tab = open_puzzles()
   tab.click("3 : 2")
   expect aim_of(tab)[0] == 60
   tab.type("Knot", "62")
@@ -32,7 +32,7 @@ test "the knot's buttons set its slider, and the drawing follows it" {
 }
 
 test "Catch stops the sand, and is only offered during a swing" {
-  tab = open_page()
+  tab = open_puzzles()
   expect tab.is_disabled("Catch")
   tab.click("Release")
   wait(1s)

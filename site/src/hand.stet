@@ -34,7 +34,12 @@ task drop_on_blur {
 pub fn press(event: PointerEvent) {
   if event.button != 0 or @drag is not none { return }
 
-  hold = Hold(grip_under(event), place_of(event), play.aim, play.funnel)
+  taken = grip_under(event)
+
+  // Reaching into the intro is a wish to draw.
+  if play.mode == :intro { play.switch_to(:free) }
+
+  hold = Hold(taken, place_of(event), play.aim, play.funnel)
   @drag = Drag { pointer: event.id, hold }
   @pointers = gestures.Pointers.new()
   @pointers.press(event)
@@ -81,13 +86,8 @@ fn drag_of(event: PointerEvent) -> Drag? {
   if @drag?.pointer == event.id { @drag } else { none }
 }
 
-// The handles are put away while the funnel swings.
 fn grip_under(event: PointerEvent) -> Grip {
-  if play.is_swinging {
-    :funnel
-  } else {
-    grip_at(place_of(event), play.aim, reach * scale_of(event))
-  }
+  if play.can_aim { grip_at(place_of(event), play.aim, reach * scale_of(event)) } else { :funnel }
 }
 
 fn place_of(event: PointerEvent) -> Vector {

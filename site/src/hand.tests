@@ -1,6 +1,7 @@
 import test_tabs { BrowserTab, css, wait }
 import ./helpers {
-  aim_of, drag, hold, is_aimed_near, is_bare, is_sandy, open_page, pixel_of, point, set_aim, tally,
+  aim_of, drag, hold, is_aimed_near, is_bare, is_sandy, open_puzzles, pixel_of, point, set_aim,
+  tally,
 }
 
 with test_tabs
@@ -8,7 +9,7 @@ with test_tabs
 const start: List<Int> = [0, -200, 100, 0, 0]
 
 fn open_table() -> BrowserTab {
-  tab = open_page()
+  tab = open_puzzles()
   set_aim(tab, start)
   tab
 }

@@ -8,6 +8,12 @@ pub fn open_page(address: Str = "/", browser: Str = "tab") -> BrowserTab {
   tab
 }
 
+pub fn open_puzzles() -> BrowserTab {
+  tab = open_page()
+  tab.click("Puzzles")
+  tab
+}
+
 pub fn pixel_of(tab: BrowserTab, x: F64, y: F64) -> (F64, F64) {
   scale = tab.bounding_box(css(".stage canvas")).width / 840.0
   ((x + 420.0) * scale, (y + 456.0) * scale)

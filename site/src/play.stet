@@ -7,6 +7,7 @@ import ./rules/release { Release, ticks_a_second }
 import ./rules/vector { Vector }
 
 pub table Mode | label: Str {
+  intro        | "Intro"
   puzzles      | "Puzzles"
   free         | "Free drawing"
   gallery      | "Gallery"
@@ -14,7 +15,7 @@ pub table Mode | label: Str {
 
 const first_free_aim = Release { knot: 3, pull_x: -300, pull_y: 60, flick_x: 60, flick_y: 220 }
 
-pub var mode = Mode.puzzles
+pub var mode = Mode.intro
 pub var bench = Bench(1)
 pub var aim = levels.first_aim
 pub var lamp = Lamp.amber
@@ -29,6 +30,9 @@ var is_in_hand = false
 
 pub live is_swinging = @bench.is_swinging()
 
+// The handles are put away during a swing, and on the first screen.
+pub live can_aim = @mode != :intro and not @is_swinging
+
 pub fn switch_to(next: Mode) {
   if next == @mode { return }
 
@@ -38,11 +42,12 @@ pub fn switch_to(next: Mode) {
   @bench = station.bench
   @aim = station.aim
   @lamp = station.lamp
+  @funnel = @bench.spout() else Vector {}
 }
 
 fn new_station(for_mode: Mode) -> Station {
   match for_mode {
-    :puzzles | :gallery => Station { bench: Bench(1), aim: levels.first_aim }
+    :intro | :puzzles | :gallery => Station { bench: Bench(1), aim: levels.first_aim }
     :free => Station { bench: Bench(drawing.measures), aim: first_free_aim }
   }
 }
@@ -58,7 +63,8 @@ pub fn start_over(release: Release) {
 
 // Starts to pour a drawing again, on clean glass.
 pub fn load(saved: Drawing) {
-  @bench = saved.lined_up()
+  @bench.sweep()
+  for swing in saved.swings { @bench.add(swing) }
   @lamp = saved.lamp
   @aim = saved.swings.last()?.release else @aim
 }
@@ -73,6 +79,11 @@ pub fn let_go() {
 
 pub fn let_go_or_skip() {
   if @is_swinging { skip() } else { let_go() }
+}
+
+pub fn advance(ticks: Size) {
+  @bench.advance(ticks)
+  @funnel = @bench.spout() else @funnel
 }
 
 pub fn skip() { @bench.finish() }
@@ -90,7 +101,7 @@ pub fn carry_funnel() { @funnel = @aim.pull() }
 
 pub fn drop_funnel() { @is_in_hand = false }
 
-task swing {
+task keep_swinging {
   run while @is_swinging
 
   var last_frame = await Window.next_frame()
@@ -99,9 +110,8 @@ task swing {
     now = await Window.next_frame()
     ticks_due += seconds_between(last_frame, now) * F64(ticks_a_second)
     last_frame = now
-    @bench.advance(ticks_due.to_int_clamped(0, ticks_a_second))
+    advance(ticks_due.to_int_clamped(0, ticks_a_second))
     ticks_due -= ticks_due.floor()
-    @funnel = @bench.spout() else @funnel
   }
 }
 

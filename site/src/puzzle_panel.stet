@@ -7,7 +7,14 @@ import ./rules/patch { Reading }
 import ./rules/progress { Standing }
 import ./rules/puzzle { Verdict }
 
-pub view Heading() {
+pub view PuzzlePanel() {
+  <Picker/>
+  <Heading/>
+  <Patches/>
+  <Outcome/>
+}
+
+view Heading() {
   <hgroup>
     <h2><span class="muted">"{quest.number}. "</span>{quest.level.title}</h2>
     <p>{quest.level.advice}</p>
@@ -20,7 +27,7 @@ table standing_words(standing: Standing) -> Str {
   :unaided  => ", solved"
 }
 
-pub view Picker() {
+view Picker() {
   <nav class="picker" aria-label="Puzzles">
     for number in 1..=levels.chosen.size {
       standing = quest.record.standing(number)
@@ -45,7 +52,7 @@ pub view Picker() {
   </nav>
 }
 
-pub view Patches() {
+view Patches() {
   <div class="patches">
     <section aria-label="Darken">
       <h3>"Darken"</h3>
@@ -91,7 +98,7 @@ fn say(verdict: Verdict) -> Text {
   }
 }
 
-pub view Outcome() {
+view Outcome() {
   live is_solved = quest.verdict == :solved
 
   <div class="outcome" class.solved={@is_solved}>

@@ -1,5 +1,5 @@
 import test_tabs { BrowserTab, css, wait }
-import ./helpers { aim_of, color, drag, open_page, pour, set_aim, tally }
+import ./helpers { aim_of, color, drag, open_puzzles, pour, set_aim, tally }
 import ./rules/bench { poured }
 import ./rules/release { Release }
 
@@ -12,7 +12,7 @@ fn outcome(tab: BrowserTab) -> Text { tab.texts(css(".outcome p")).join("") }
 fn title(tab: BrowserTab) -> Text { tab.texts(css("h2")).join("") }
 
 test "the first puzzle is solved by doing what it says, and stays solved" {
-  tab = open_page()
+  tab = open_puzzles()
   expect title(tab) == "1. To and Fro"
   drag(tab, (0.0, -54.0), (265.0, -185.0))
   wait(19s)
@@ -27,7 +27,7 @@ test "the first puzzle is solved by doing what it says, and stays solved" {
 }
 
 test "each patch shows the grains that lie in it" {
-  tab = open_page()
+  tab = open_puzzles()
   pour(tab, [3, 250, -130, 20, 0])
 
   sand = poured(Release { knot: 3, pull_x: 250, pull_y: -130, flick_x: 20 })
@@ -48,7 +48,7 @@ test "each patch shows the grains that lie in it" {
 }
 
 test "a miss says what's wrong, and the next try starts on clean glass" {
-  tab = open_page()
+  tab = open_puzzles()
   pour(tab, [0, 0, 0, 0, 0])
   expect outcome(tab) == "Not yet: 2 patches too pale."
 
@@ -61,7 +61,7 @@ test "a miss says what's wrong, and the next try starts on clean glass" {
 }
 
 test "a patch is drawn where it's judged, and its color follows its sand" {
-  tab = open_page()
+  tab = open_puzzles()
   tab.click("Puzzle 2")
   eye = levels.level(2).puzzle().patches[5].spot.center()
   clear = color(tab, eye.x + 13.0, eye.y + 9.0)
@@ -74,7 +74,7 @@ test "a patch is drawn where it's judged, and its color follows its sand" {
 }
 
 test "a swing that's caught isn't judged, even if every patch is met" {
-  tab = open_page()
+  tab = open_puzzles()
   set_aim(tab, to_and_fro)
   tab.click("Release")
   wait(19s)
@@ -84,7 +84,7 @@ test "a swing that's caught isn't judged, even if every patch is met" {
 }
 
 test "three hints give the answer, and the puzzle is marked as helped" {
-  tab = open_page()
+  tab = open_puzzles()
   tab.click("Puzzle 8")
   tab.click("Hint: knot")
   expect aim_of(tab) == [60, -170, -170, 0, 0]
@@ -101,7 +101,7 @@ test "three hints give the answer, and the puzzle is marked as helped" {
 }
 
 test "changing puzzles in the middle of a swing leaves nothing of it" {
-  tab = open_page()
+  tab = open_puzzles()
   set_aim(tab, to_and_fro)
   tab.click("Release")
   wait(3s)

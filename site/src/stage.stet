@@ -31,9 +31,9 @@ live shown = Scene {
   funnel: play.funnel,
   fullness: F64(play.bench.sand.in_funnel) / F64(play.bench.sand.total),
   swinging: play.bench.swing_under_way()?.release,
-  shows_guide: not play.is_swinging and not @is_aim_poured,
-  is_at_rest: not play.is_swinging and hand.held != :funnel,
-  shows_scale: not play.is_swinging and @grip == :knot,
+  shows_guide: play.can_aim and not @is_aim_poured,
+  is_at_rest: play.can_aim and hand.held != :funnel,
+  shows_scale: play.can_aim and @grip == :knot,
 }
 
 // The canvas's width in the screen's own pixels.

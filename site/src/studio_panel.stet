@@ -4,7 +4,13 @@ import ./play
 import ./rules/lamp { Lamp }
 import ./studio
 
-pub view Heading() {
+pub view StudioPanel() {
+  <Heading/>
+  <Lamps/>
+  <Tools/>
+}
+
+view Heading() {
   <hgroup>
     <h2>"Free drawing"</h2>
     <p role="status">
@@ -18,7 +24,7 @@ pub view Heading() {
   </hgroup>
 }
 
-pub view Lamps() {
+view Lamps() {
   <div class="segmented lamps" role="group" aria-label="Lamp">
     for lamp in Lamp.all {
       <button aria-pressed={play.lamp == lamp} on.click={play.set_lamp(lamp)}>
@@ -29,7 +35,7 @@ pub view Lamps() {
   </div>
 }
 
-pub view Tools() {
+view Tools() {
   <div class="tools">
     <button disabled={studio.is_blank} on.click={play.undo()}>
       <Icon name={icons.undo_2}/>

@@ -6,15 +6,16 @@ import ./rules/drawing { Drawing }
 import ./rules/lamp { Lamp }
 import ./rules/release { Release }
 
+// Each is poured, and then its mirror image is poured over it.
 const showpieces: List<(Lamp, Release)> = [
-  (:amber, Release { knot: 62, pull_x: 330, pull_y: 90, flick_x: -60, flick_y: 230 }),
-  (:moon, Release { knot: 3, pull_x: -330, pull_y: 70, flick_x: 40, flick_y: 235 }),
-  (:rose, Release { knot: 117, pull_x: 40, pull_y: 240, flick_x: 590, flick_y: 20 }),
-  (:jade, Release { knot: 41, pull_x: 335, pull_y: -20, flick_x: 0, flick_y: 245 }),
+  (:amber, Release { knot: 3, pull_x: -330, pull_y: 70, flick_x: 40, flick_y: 235 }),
+  (:moon, Release { knot: 117, pull_x: 40, pull_y: 240, flick_x: 590, flick_y: 20 }),
+  (:rose, Release { knot: 61, pull_x: -300, pull_y: 60, flick_x: 120, flick_y: 230 }),
+  (:jade, Release { knot: 4, pull_x: -330, pull_y: 240 }),
 ]
 
-// The first one starts half done, so that there's something to see at once.
-const head_start = 1000
+// The first one starts well along, so that there's something to see at once.
+const head_start = 2600
 
 var shown_count = 0
 
@@ -28,7 +29,7 @@ task show_off {
   }
 
   (lamp, release) = showpieces[@shown_count % showpieces.size]
-  play.load(Drawing { swings: [Swing { release }], lamp })
+  play.load(Drawing { swings: [Swing { release }, Swing { release: release.mirrored() }], lamp })
   if is_still { play.skip() } else if @shown_count == 0 { play.advance(head_start) }
   @shown_count += 1
 }
@@ -37,8 +38,8 @@ pub view Intro() {
   <hgroup>
     <h2>"Draw with a swing"</h2>
     <p>
-      "A funnel on a Y-shaped cord swings at two rates at once, and weaves its sand over the glass. "
-      "It lies thickest where the funnel is slow."
+      "A funnel on a Y-shaped cord swings at two rates at once, and weaves a figure. "
+      "Its sand lies thickest where the funnel is slow."
     </p>
   </hgroup>
   <ol>

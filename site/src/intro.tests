@@ -5,9 +5,9 @@ with test_tabs
 
 test "the page opens on a drawing that's under way, and goes on to another" {
   tab = open_page()
-  expect tab.is_visible("Draw with a swing") and 100_000 <= tally(tab)[1] < 110_000
-  wait(12s)
-  expect tally(tab) == [0, 200_000, 0]
+  expect tab.is_visible("Draw with a swing") and 260_000 <= tally(tab)[1] < 270_000
+  wait(16s)
+  expect tally(tab) == [0, 400_000, 0]
   wait(5s)
   expect 0 < tally(tab)[1] < 30_000 and color(tab, 350.0, 250.0).b > color(tab, 350.0, 250.0).r
   tab.click("Gallery")
@@ -18,9 +18,9 @@ test "someone who wants less motion gets one finished drawing" {
   tab = open_blank_tab()
   tab.set_reduced_motion(true)
   tab.visit("/")
-  expect tally(tab) == [0, 200_000, 0]
+  expect tally(tab) == [0, 400_000, 0]
   wait(7s)
-  expect tally(tab) == [0, 200_000, 0]
+  expect tally(tab) == [0, 400_000, 0]
 }
 
 test "taking the funnel on the first screen starts a free drawing" {

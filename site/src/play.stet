@@ -16,8 +16,8 @@ pub table Mode | label: Str {
 const first_free_aim = Release { knot: 3, pull_x: -300, pull_y: 60, flick_x: 60, flick_y: 220 }
 
 pub var mode = Mode.intro
-pub var bench = Bench(1)
-pub var aim = levels.first_aim
+pub var bench = new_station(:intro).bench
+pub var aim = new_station(:intro).aim
 pub var lamp = Lamp.amber
 
 // Each mode has a table of its own, which waits here while another is in use.
@@ -47,7 +47,8 @@ pub fn switch_to(next: Mode) {
 
 fn new_station(for_mode: Mode) -> Station {
   match for_mode {
-    :intro | :puzzles | :gallery => Station { bench: Bench(1), aim: levels.first_aim }
+    :intro => Station { bench: Bench(2), aim: first_free_aim }
+    :puzzles | :gallery => Station { bench: Bench(1), aim: levels.first_aim }
     :free => Station { bench: Bench(drawing.measures), aim: first_free_aim }
   }
 }

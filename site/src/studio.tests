@@ -49,6 +49,13 @@ test "swept sand can be put back, even from the middle of a swing" {
   expect tally(tab) == before and is_sandy(tab, -150.0, 0.0)
 }
 
+test "Mirror exchanges left and right in the aim" {
+  tab = open_studio()
+  set_aim(tab, [7, 100, 50, -30, 20])
+  tab.click("Mirror")
+  expect aim_of(tab) == [7, -100, 50, 30, 20]
+}
+
 test "the lamp colors the glass" {
   tab = open_studio()
   expect color(tab, 340.0, 240.0).r > color(tab, 340.0, 240.0).b + 20

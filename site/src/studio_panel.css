@@ -6,7 +6,8 @@
   button { flex: 1; padding-inline: 0 }
 }
 
-.tools { gap: 0.5rem }
+.tools { gap: 0.35rem }
+.tools button { gap: 0.3rem; font-size: 0.85rem }
 
 .bulb {
   width: 0.65rem;

@@ -37,6 +37,13 @@ view Lamps() {
 
 view Tools() {
   <div class="tools">
+    <button
+      data-tip="Aim for the mirror image of this swing"
+      on.click={play.set_aim(play.aim.mirrored())}
+    >
+      <Icon name={icons.flip_horizontal_2}/>
+      "Mirror"
+    </button>
     <button disabled={studio.is_blank} on.click={play.undo()}>
       <Icon name={icons.undo_2}/>
       "Undo"

@@ -53,6 +53,11 @@ pub fn Release.flicked(self, flick: Vector) -> Release {
   }
 }
 
+// The same swing with left and right exchanged.
+pub fn Release.mirrored(self) -> Release {
+  Release { ..self, pull_x: -@pull_x, flick_x: -@flick_x }
+}
+
 // The flick that starts the funnel at this speed, in cells a second.
 pub fn flick_for_speed(speed: Vector) -> Vector {
   speed * (F64(ticks_a_swing) / F64(ticks_a_second) / tau)

@@ -40,3 +40,8 @@ test "a pull or a flick that's too large is cut down" {
     Release {}.pulled_to(Vector { x: 5000.0, y: -5000.0 }).flicked(Vector { x: 3000.0, y: -4000.0 })
   expect release == Release { pull_x: 380, pull_y: -280, flick_x: 360, flick_y: -480 }
 }
+
+test "a mirrored release draws the mirror image" (release: Release, tick: u8) {
+  place = release.place_at(tick)
+  expect release.mirrored().place_at(tick) == Vector { x: -place.x, y: place.y }
+}

@@ -51,6 +51,7 @@ main > [role="tabpanel"] { height: 100%; margin: 0; padding: 0 }
 @media (width < 46rem) {
   .room { display: block; height: auto; min-height: 100dvh }
   .room > header { padding-inline: 1rem }
+  :root { scroll-padding-top: min(52dvh, 92vw) }
   .workshop { grid-template-columns: minmax(0, 1fr); height: auto }
   .panel { padding: 1rem; border: 0; background: none }
 }

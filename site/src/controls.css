@@ -13,7 +13,6 @@
 
   output { text-align: end }
   input, .segmented { grid-column: 1 / -1; width: 100% }
-  input { --primary: #e8684a }
   button { flex: 1; padding-inline: 0 }
 }
 
@@ -23,7 +22,7 @@
   gap: 0.5rem 1.25rem;
 
   label { grid-template-columns: 1fr auto; gap: 0.2rem }
-  input { grid-column: 1 / -1; width: 100%; --primary: #b48cf2 }
+  input { grid-column: 1 / -1; width: 100% }
 }
 
 label, output { font-size: 0.85rem }

@@ -32,6 +32,8 @@ task drop_on_blur {
 }
 
 pub fn press(event: PointerEvent) {
+  // If the same pointer is pressed again, its last lift was lost, and it starts afresh.
+  lose(event)
   if event.button != 0 or @drag is not none { return }
 
   taken = grip_under(event)
@@ -69,6 +71,8 @@ pub fn lift(event: PointerEvent) {
   play.set_aim(play.aim.flicked(flick_for_speed(speed)))
   play.let_go()
 }
+
+pub fn leave() { @hovered = :funnel }
 
 pub fn lose(event: PointerEvent) {
   if drag_of(event) is not none { cancel() }

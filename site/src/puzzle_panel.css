@@ -16,7 +16,7 @@
   button:hover { border-color: #8a6a45 }
   .helped { border-color: #4fae72; color: #8fe0ac }
   .unaided { border-color: #4fae72; background: #4fae72; color: #08200f; font-weight: 600 }
-  [aria-current="true"] { outline: 2px solid #ffe9c2; outline-offset: -1px }
+  [aria-current="true"] { border-color: #ffe9c2; box-shadow: 0 0 0 1px #ffe9c2 }
   [aria-current="true"]:not(.unaided) { color: #ffe9c2 }
 }
 

@@ -104,7 +104,7 @@ view Outcome() {
   <div class="outcome" class.solved={@is_solved}>
     <p role="status">{say(quest.verdict)}</p>
     if @is_solved {
-      <button class="small" autofocus on.click={quest.open_next()}>
+      <button class="small" on.click={quest.open_next()}>
         "Next puzzle"
         <Icon name={icons.arrow_right}/>
       </button>

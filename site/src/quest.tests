@@ -87,7 +87,7 @@ test "three hints give the answer, and the puzzle is marked as helped" {
   tab = open_puzzles()
   tab.click("Puzzle 8")
   tab.click("Hint: knot")
-  expect aim_of(tab) == [60, -170, -170, 0, 0]
+  expect aim_of(tab) == [60, -80, 220, 0, 0]
   tab.click("Hint: pull")
   expect aim_of(tab) == [60, 310, 0, 0, 0]
   tab.click("Hint: flick")

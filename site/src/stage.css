@@ -14,10 +14,25 @@ canvas {
   cursor: grab;
 }
 
+.solved canvas { animation: flare 1.6s ease-out }
+
+@keyframes flare {
+  20% { filter: brightness(1.15) drop-shadow(0 0 36px #ffd98a) }
+}
+
+@media (prefers-reduced-motion: reduce) {
+  .solved canvas { animation: none }
+}
+
 .held { cursor: grabbing }
 .grip-knot { cursor: ns-resize }
 .grip-mark, .grip-arrow { cursor: move }
 
 @media (width < 46rem) {
-  .stage { aspect-ratio: 840 / 770 }
+  .stage { width: 100%; max-height: 52dvh; aspect-ratio: 840 / 770 }
+}
+
+/* On a phone the table stays in sight while the sliders are scrolled under it. */
+@media (width < 46rem) and (height > 36rem) {
+  .stage { position: sticky; top: 0; z-index: 1; background-color: #120f0c }
 }

@@ -34,9 +34,11 @@ live shown = Scene {
   shows_guide: play.can_aim and not @is_aim_poured,
   is_at_rest: play.can_aim and hand.held != :funnel,
   shows_scale: play.can_aim and @grip == :knot,
+  zoom: (680.0 / @page_width).clamp(1.0, 1.7),
 }
 
-// The canvas's width in the screen's own pixels.
+// The canvas's width on the page, and in the screen's own pixels.
+var page_width = layout.width
 var pixel_width = 0
 
 fn keep_painted(canvas: HTMLCanvasElement) {
@@ -56,7 +58,8 @@ fn keep_painted(canvas: HTMLCanvasElement) {
 }
 
 fn measure(canvas: HTMLCanvasElement) {
-  @pixel_width = (F64(canvas.client_width) * window.device_pixel_ratio).to_int_clamped(1, 2400)
+  @page_width = max(F64(canvas.client_width), 1.0)
+  @pixel_width = (@page_width * window.device_pixel_ratio).to_int_clamped(1, 2400)
 }
 
 fn resize(canvas: HTMLCanvasElement) {
@@ -65,7 +68,7 @@ fn resize(canvas: HTMLCanvasElement) {
 }
 
 pub view Stage() {
-  <div class="stage" style.--glow={play.lamp.glow}>
+  <div class="stage" class.solved={quest.verdict == :solved} style.--glow={play.lamp.glow}>
     <canvas
       role="img"
       aria-label="The pendulum over its light table"
@@ -74,6 +77,7 @@ pub view Stage() {
       on.pointerdown={hand.press(event)}
       on.pointermove={hand.move(event)}
       on.pointerup={hand.lift(event)}
+      on.pointerleave={hand.leave()}
       on.pointercancel={hand.lose(event)}
       on.mount={await keep_painted(element)}
     ></canvas>

@@ -71,7 +71,7 @@ test "each mode keeps its own table, and a swing waits while it's out of sight" 
   paused = tally(tab)
   tab.click("Puzzles")
   wait(30s)
-  expect tally(tab) == [200_000, 0, 0] and aim_of(tab) == [0, -170, -170, 0, 0]
+  expect tally(tab) == [200_000, 0, 0] and aim_of(tab) == [0, -80, 220, 0, 0]
   tab.click("Free drawing")
   expect tally(tab) == paused and aim_of(tab) == across
   wait(16s)

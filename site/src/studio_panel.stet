@@ -41,7 +41,7 @@ view Tools() {
       data-tip="Aim for the mirror image of this swing"
       on.click={play.set_aim(play.aim.mirrored())}
     >
-      <Icon name={icons.flip_horizontal_2}/>
+      <Icon name={icons.arrow_left_right}/>
       "Mirror"
     </button>
     <button disabled={studio.is_blank} on.click={play.undo()}>

@@ -24,7 +24,7 @@ pub fn paint_guide(pen: CanvasRenderingContext2D, aim: Release) {
   pen.global_alpha = 1
 }
 
-pub fn paint_handles(pen: CanvasRenderingContext2D, aim: Release) {
+pub fn paint_handles(pen: CanvasRenderingContext2D, aim: Release, zoom: F64) {
   (ring, handle) = (aim.pull(), layout.arrow_handle(aim))
   along = (handle - ring).with_length(1.0)
   has_flick = aim.flick() != Vector {}
@@ -42,9 +42,9 @@ pub fn paint_handles(pen: CanvasRenderingContext2D, aim: Release) {
   if has_flick { paint_chevron(pen, handle, aim.flick().with_length(1.0)) }
 
   // Each label is on the side that's away from the other handle.
-  side = Vector { y: if along.y > 0.2 { -26.0 } else { 26.0 } }
-  label(pen, "pull", layout.kept_in_picture(ring + side), ink)
-  label(pen, "flick", layout.kept_in_picture(handle - side), ink)
+  side = Vector { y: if along.y > 0.2 { -26.0 } else { 26.0 } } * zoom.sqrt()
+  label(pen, "pull", layout.kept_in_picture(ring + side), ink, zoom)
+  label(pen, "flick", layout.kept_in_picture(handle - side), ink, zoom)
 }
 
 fn paint_chevron(pen: CanvasRenderingContext2D, center: Vector, along: Vector) {
@@ -55,13 +55,13 @@ fn paint_chevron(pen: CanvasRenderingContext2D, center: Vector, along: Vector) {
 }
 
 // Shows where the simple rhythms are on the cord.
-pub fn paint_scale(pen: CanvasRenderingContext2D) {
+pub fn paint_scale(pen: CanvasRenderingContext2D, zoom: F64) {
   for index, rhythm in Rhythm.all {
     place = layout.knot_place(rhythm.notch, Vector {})
     side = Vector { x: if index % 2 == 0 { 1.0 } else { -1.0 } }
-    line(pen, [place, place + side * 28.0])
+    line(pen, [place + side * 14.0, place + side * 28.0])
     stroke(pen, "#d9694a", 1.5)
-    label(pen, rhythm.label(), place + side * 48.0, "#8c2a14")
+    label(pen, rhythm.label(), place + side * (26.0 + 22.0 * zoom), "#8c2a14", zoom)
   }
 }
 

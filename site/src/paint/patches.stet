@@ -10,21 +10,26 @@ const clear = "#0c85b8"
 const met = "#14913f"
 const spoiled = "#dc2626"
 
-pub fn paint(pen: CanvasRenderingContext2D, readings: [Reading]) {
+pub fn paint(pen: CanvasRenderingContext2D, readings: [Reading], zoom: F64) {
   for index, reading in readings {
     color = color_of(reading)
     (center, radius) = (reading.patch.spot.center(), F64(reading.patch.spot.radius))
+
+    // A patch that's waiting for sand is shaded, and the others are only tinted.
+    pen.global_alpha = if color == wanted { 0.3 } else { 0.13 }
     circle(pen, center, radius)
-    fill(
-      pen,
-      "{color}{if reading.patch.goal == :darken and not reading.is_met() { "4d" } else { "21" }}",
-    )
+    fill(pen, color)
+    pen.global_alpha = 1
+
     match reading.patch.goal {
       :darken => paint_progress(pen, center, radius, reading.share())
       :keep_clear => paint_dashes(pen, center, radius, color)
     }
 
-    paint_letter(pen, center + Vector { x: 0.8, y: -0.8 } * (radius + 3.0), letter(index), color)
+    badge = center + Vector { x: 0.8, y: -0.8 } * (radius + 3.0 * zoom)
+    circle(pen, badge, 9.5 * zoom)
+    fill(pen, color)
+    write(pen, letter(index), badge, "white", zoom)
   }
 }
 
@@ -55,10 +60,4 @@ fn paint_dashes(pen: CanvasRenderingContext2D, center: Vector, radius: F64, colo
   circle(pen, center, radius + 1.4)
   stroke(pen, color, 2.5)
   pen.restore()
-}
-
-fn paint_letter(pen: CanvasRenderingContext2D, center: Vector, text: Str, color: Str) {
-  circle(pen, center, 9.5)
-  fill(pen, color)
-  write(pen, text, center, "white")
 }

@@ -23,6 +23,9 @@ pub data Scene {
   is_at_rest: Bool,
   shows_guide: Bool,
   shows_scale: Bool,
+
+  // How much to enlarge the words.
+  zoom: F64,
 }
 
 pub fn paint(pen: CanvasRenderingContext2D, scene: Scene, plate: Plate) {
@@ -37,14 +40,15 @@ pub fn paint(pen: CanvasRenderingContext2D, scene: Scene, plate: Plate) {
   light_table.paint(pen, plate, scene.lamp)
 
   // A funnel at rest would hide any patch that's behind it, so then the patches go on top.
-  if not scene.is_at_rest { patches.paint(pen, scene.readings) }
+  if not scene.is_at_rest { patches.paint(pen, scene.readings, scene.zoom) }
   if scene.shows_guide { marks.paint_guide(pen, scene.aim) }
-  if scene.shows_scale { marks.paint_scale(pen) }
   if scene.swinging is not none { rig.paint_stream(pen, scene.funnel) }
   rig.paint_cord(pen, (scene.swinging else scene.aim).knot, scene.funnel)
   rig.paint_funnel(pen, scene.funnel, scene.fullness)
   if scene.is_at_rest {
-    patches.paint(pen, scene.readings)
-    marks.paint_handles(pen, scene.aim)
+    patches.paint(pen, scene.readings, scene.zoom)
+    marks.paint_handles(pen, scene.aim, scene.zoom)
   }
+
+  if scene.shows_scale { marks.paint_scale(pen, scene.zoom) }
 }

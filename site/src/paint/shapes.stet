@@ -33,10 +33,9 @@ pub fn stroke(pen: CanvasRenderingContext2D, color: Str, width: F64) {
   pen.stroke()
 }
 
-const font = "600 13px system-ui, sans-serif"
-
-pub fn write(pen: CanvasRenderingContext2D, text: Str, center: Vector, color: Str) {
-  pen.font = font
+// `zoom` enlarges words on a small screen, where they'd be too small to read.
+pub fn write(pen: CanvasRenderingContext2D, text: Str, center: Vector, color: Str, zoom: F64) {
+  pen.font = font(zoom)
   pen.text_align = :center
   pen.text_baseline = :middle
   pen.fill_style = color
@@ -44,9 +43,11 @@ pub fn write(pen: CanvasRenderingContext2D, text: Str, center: Vector, color: St
 }
 
 // A few words on a pale tag, which can be read over anything.
-pub fn label(pen: CanvasRenderingContext2D, text: Str, center: Vector, color: Str) {
-  pen.font = font
-  box(pen, center, pen.measure_text(text).width + 12.0, 19.0, 9.5)
+pub fn label(pen: CanvasRenderingContext2D, text: Str, center: Vector, color: Str, zoom: F64) {
+  pen.font = font(zoom)
+  box(pen, center, pen.measure_text(text).width + 12.0 * zoom, 19.0 * zoom, 9.5 * zoom)
   fill(pen, "#fffaf0e6")
-  write(pen, text, center, color)
+  write(pen, text, center, color, zoom)
 }
+
+fn font(zoom: F64) -> Text { "600 {13.0 * zoom}px system-ui, sans-serif" }

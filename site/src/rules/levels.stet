@@ -11,7 +11,7 @@ pub type Number = Int where 1 <= it <= 1_000_000
 pub data Level { title: Text, advice: Text, release: Release, dark: Size, clear: Size }
 
 // Every puzzle starts from this aim.
-pub const first_aim = Release { pull_x: -170, pull_y: -170 }
+pub const first_aim = Release { pull_x: -80, pull_y: 220 }
 
 pub const chosen: List<Level> = [
   Level {

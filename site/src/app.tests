@@ -1,0 +1,36 @@
+import test_tabs { css, wait }
+import ./helpers { open_page, pour }
+
+with test_tabs
+
+test "every screen fits a small phone" {
+  tab = open_page()
+  tab.resize(340, 700)
+  tab.click("Free drawing")
+  pour(tab, [60, 300, 200, 0, 0])
+  tab.click("Save")
+  for screen in ["Intro", "Puzzles", "Free drawing", "Gallery"] {
+    tab.click(screen)
+    expect not tab.overflows_horizontally(css("html"))
+  }
+}
+
+test "the page survives a careless visitor" {
+  set_time_limit(5m)
+  tab = open_page()
+  tab.run_random_steps(120)
+  tab.visit("/")
+  wait(1s)
+  expect tab.count(css(".stage canvas")) == 1
+}
+
+test "saved text that's been damaged is no obstacle" {
+  tab = open_page()
+  tab.store(:local, "progress", `{"best": {"1": 9}}`)
+  tab.store(:local, "gallery", `{"drawings": [{"swings": [{"ticks": -1}]}]}`)
+  tab.reload()
+  tab.click("Puzzles")
+  expect tab.texts(css("h2")) == ["1. To and Fro"]
+  tab.click("Gallery")
+  expect tab.is_visible("No drawings yet")
+}

@@ -1,10 +1,13 @@
 // What the panel says about a puzzle.
 import icons { Icon }
+import widgets/toasts
 import ./paint/patches { letter }
+import ./play
 import ./quest
+import ./rules/knot
 import ./rules/levels
 import ./rules/patch { Reading }
-import ./rules/progress { Standing }
+import ./rules/progress { Hint, Standing }
 import ./rules/puzzle { Verdict }
 
 pub view PuzzlePanel() {
@@ -98,6 +101,17 @@ fn say(verdict: Verdict) -> Text {
   }
 }
 
+// A hint may find its part of the aim right already, so it says what it has done.
+fn take_hint() {
+  hint = quest.next_hint else Hint.flick
+  quest.take_hint()
+  toasts.show(match hint {
+    :knot => "The knot is set: {knot.describe(play.aim.knot)}."
+    :pull => "The knot and the ring are set. Only the flick is left."
+    :flick => "That's the whole answer. Press Release."
+  })
+}
+
 view Outcome() {
   live is_solved = quest.verdict == :solved
 
@@ -109,7 +123,7 @@ view Outcome() {
         <Icon name={icons.arrow_right}/>
       </button>
     } else {
-      <button class="small ghost" on.click={quest.take_hint()}>
+      <button class="small ghost" on.click={take_hint()}>
         <Icon name={icons.lightbulb}/>
         if quest.next_hint is some(hint) { "Hint: {hint.name}" } else { "Show again" }
       </button>

@@ -35,6 +35,8 @@ canvas {
   small { display: block }
 }
 
+.more { display: flex; margin: 2rem auto 0 }
+
 .nothing {
   display: grid;
   place-content: center;

@@ -7,7 +7,12 @@ import ./rules/glass
 import ./sharing
 import ./studio
 
+// Each picture takes over a megabyte, so a large gallery is shown a part at a time.
+const page_size = 12
+
 pub view GalleryScreen() {
+  var most_shown = page_size
+
   <div class="gallery" tabindex="-1">
     if studio.drawings.is_empty() {
       <div class="nothing">
@@ -19,10 +24,13 @@ pub view GalleryScreen() {
       </div>
     } else {
       <ul>
-        for index, drawing in studio.drawings key drawing.code() {
+        for index, drawing in studio.drawings if index < @most_shown key drawing.code() {
           <Card drawing={drawing} name="Drawing {studio.drawings.size - index}"/>
         }
       </ul>
+      if studio.drawings.size > @most_shown {
+        <button class="more" on.click={@most_shown += page_size}>"Show older drawings"</button>
+      }
     }
   </div>
 }

@@ -1,5 +1,9 @@
+import json
 import test_tabs { BrowserTab, css, role, wait }
 import ./helpers { is_sandy, open_page, pour, tally }
+import ./rules/bench { Swing }
+import ./rules/gallery { Gallery }
+import ./rules/release { Release }
 
 with test_tabs
 
@@ -93,4 +97,17 @@ test "two tabs save into one gallery" {
   first = with_saved(across)
   second = with_saved(down)
   expect captions(first).size == 2 and captions(second).size == 2
+}
+
+test "a large gallery shows its newest drawings first, and the rest on request" {
+  drawings = List.filled_by(13, i => {
+    Drawing { swings: [Swing { release: Release {}, ticks: i + 1 }], lamp: :rose }
+  })
+
+  tab = open_page()
+  tab.store(:local, "gallery", json.encode(Gallery { drawings }))
+  expect captions(tab).size == 12 and captions(tab)[0] == "1 swing, 100 grains"
+  tab.click("Show older drawings")
+  expect captions(tab).last() == "1 swing, 1,300 grains"
+  expect not tab.is_visible("Show older drawings")
 }

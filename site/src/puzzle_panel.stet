@@ -46,7 +46,7 @@ view Picker() {
     <button
       class="plain"
       aria-label="Wild puzzles"
-      title="Wild puzzles, without end"
+      data-tip="Wild puzzles, made by chance"
       aria-current={quest.number > levels.chosen.size}
       on.click={quest.open_wild()}
     >

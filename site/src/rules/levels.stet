@@ -58,7 +58,7 @@ pub const chosen: List<Level> = [
   },
   Level {
     title: "Over the Edge",
-    advice: "Some sand has to be spilled. Swing wide at 1 : 1, and flick hard.",
+    advice: "Never mind what spills. Swing wide at 1 : 1, and flick hard.",
     release: Release { pull_x: 375, pull_y: 130, flick_x: -260, flick_y: 400 },
     dark: 4,
     clear: 3,

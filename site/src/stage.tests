@@ -1,0 +1,60 @@
+import test_tabs { BrowserTab, TestColor, wait }
+import ./helpers { color, is_bare, open_puzzles, pour, set_aim }
+import ./rules/levels
+
+with test_tabs
+
+fn is_ink(seen: TestColor) -> Bool { seen.b > seen.g + 60 and seen.r > seen.g }
+
+fn is_green(seen: TestColor) -> Bool { seen.g > seen.r + 60 and seen.g > seen.b + 40 }
+
+fn is_red(seen: TestColor) -> Bool { seen.r > seen.g + 100 }
+
+fn open_blank_glass() -> BrowserTab {
+  tab = open_puzzles()
+  tab.click("Free drawing")
+  tab
+}
+
+test "the guide, the ring and the arrow are drawn from the aim" {
+  tab = open_blank_glass()
+  set_aim(tab, [0, 200, 100, 0, -200])
+  expect is_ink(color(tab, 213.0, 100.0))
+
+  // The arrow is 44 + 200 / 4 long.
+  expect is_ink(color(tab, 200.0, 40.0)) and is_ink(color(tab, 207.0, 8.0))
+
+  // Half a swing later the funnel is opposite, and 3.5% closer in.
+  expect is_ink(color(tab, -192.9, -96.5)) and is_bare(tab, -192.9, 180.0)
+}
+
+test "the knot is drawn at its depth on the cord" {
+  tab = open_blank_glass()
+  tab.click("2 : 1")
+
+  // The cord looks 316 long from -424, and three quarters of it is above the knot.
+  expect is_red(color(tab, 6.0, -184.0))
+  tab.click("1 : 1")
+  expect is_bare(tab, 6.0, -184.0) and is_red(color(tab, 5.0, -420.0))
+}
+
+test "the sand sinks in the funnel as it's poured" {
+  tab = open_blank_glass()
+  expect color(tab, 0.0, -60.0).b < 100
+  for _ in 0..2 { pour(tab, [0, 300, 0, 0, 0]) }
+  wait(1s)
+  expect color(tab, 0.0, -42.0).b < 100 and color(tab, 0.0, -74.0).b > 200
+}
+
+test "each patch to darken is shaded where it's judged, and its rim turns green when it's full" {
+  tab = open_puzzles()
+  tab.click("Puzzle 3")
+  centers = levels.level(3).puzzle().patches[..3].map(patch => patch.spot.center())
+  for center in centers {
+    expect 130 < color(tab, center.x - 20.0, center.y).g < 195
+    expect is_bare(tab, center.x - 34.0, center.y)
+  }
+
+  pour(tab, [120, 270, 220, 0, 0])
+  for center in centers { expect is_green(color(tab, center.x - 28.0, center.y)) }
+}

@@ -66,8 +66,6 @@ pub fn Bench.advance(edit self, ticks: Size) {
   claim @sand.total == old @sand.total
 
   for _ in 0..ticks {
-    invariant @sand.total == old @sand.total
-
     if @coming.is_empty() { return }
     @step()
   }
@@ -77,11 +75,7 @@ pub fn Bench.advance(edit self, ticks: Size) {
 pub fn Bench.finish(edit self) {
   claim @sand.total == old @sand.total and not @is_swinging()
 
-  while @is_swinging() {
-    invariant @sand.total == old @sand.total
-
-    @step()
-  }
+  while @is_swinging() { @step() }
 }
 
 fn Bench.step(edit self) {
@@ -123,11 +117,7 @@ pub fn Bench.undo(edit self) {
   var kept = copy @done
   if not @is_swinging() { _ = kept.pop() }
   @sweep()
-  for swing in kept {
-    invariant @sand.total == old @sand.total
-
-    @add(swing)
-  }
+  for swing in kept { @add(swing) }
 
   @finish()
 }

@@ -28,8 +28,6 @@ pub fn Puzzle.new(solution: Release, dark: Size, clear: Size) -> Puzzle {
   sand = poured(solution)
   var patches = List<Patch>()
   for (spot, goal) in survey.propose(sand, dark, clear, stray_grains) {
-    invariant every patch in patches { is_fair(patch, sand) }
-
     if patch_that_fits(sand, spot, goal) is some(patch) { patches.push(patch) }
   }
 

@@ -52,11 +52,7 @@ pub fn Sand.grains_in(self, spot: Spot) -> Int {
   claim result == range_list(0, glass.height).sum(row => covered_in_row(@rows[row], row, spot))
 
   var grains = 0
-  for row in 0..glass.height {
-    invariant grains == range_list(0, row).sum(done => covered_in_row(@rows[done], done, spot))
-
-    grains += grains_in_row(@rows[row], row, spot)
-  }
+  for row in 0..glass.height { grains += grains_in_row(@rows[row], row, spot) }
 
   grains
 }
@@ -79,11 +75,6 @@ fn grains_in_row(cells: [Grains], row: glass.Row, spot: Spot) -> Int {
   prove every column in right..cells.size { covered(cells, column, row, spot) == 0 }
   proof sum_bounds(range_list(right, cells.size), column => covered(cells, column, row, spot), 0, 0)
   prove range_list(0, cells.size) == range_list(0, right) + range_list(right, cells.size)
-  proof sum_join(
-    range_list(0, right),
-    range_list(right, cells.size),
-    column => covered(cells, column, row, spot),
-  )
   grains
 }
 

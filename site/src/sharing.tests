@@ -25,6 +25,14 @@ test "a copied link pours the same drawing in another browser" {
   expect friend.is_enabled("Save") and not friend.address().contains("drawing")
 }
 
+test "a friend's finished drawing isn't saved unless that's asked for" {
+  tab = open_page("/?drawing=moon{"_5.300.0.0.200.2000".repeat(3)}")
+  tab.click("Skip to the end")
+  expect tally(tab) == [0, 600_000, 0]
+  tab.click("Gallery")
+  expect tab.is_visible("No drawings yet")
+}
+
 test "a damaged link says so, and leaves the page usable" {
   tab = open_page("/?drawing=jade_0.380.0")
   expect tab.has_text(css(".toast"), "damaged")

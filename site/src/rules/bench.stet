@@ -30,6 +30,11 @@ pub type Bench {
 
 fn ticks_of(swing: Swing) -> Int { swing.ticks }
 
+// What will be left in the funnel after the swings that are coming.
+spec fn spare_grains(bench: Bench) -> Int {
+  bench.sand.in_funnel - grains_a_tick * (bench.coming.sum(ticks_of) - bench.tick)
+}
+
 pub fn Bench.new(measures: Measures) -> Bench {
   claim result.sand.total == measures * measure and result.sand.in_funnel == result.sand.total
 
@@ -38,6 +43,8 @@ pub fn Bench.new(measures: Measures) -> Bench {
 
 // The sand that a funnel with one measure in it lays, from this release until it's empty.
 pub fn poured(release: Release) -> Sand {
+  claim result.total == measure and result.in_funnel == 0
+
   var bench = Bench(1)
   bench.add(Swing { release })
   bench.finish()
@@ -74,13 +81,14 @@ pub fn Bench.advance(edit self, ticks: Size) {
 // Skips to the end of the swings that are coming.
 pub fn Bench.finish(edit self) {
   claim @sand.total == old @sand.total and not @is_swinging()
+  claim @sand.in_funnel == spare_grains(old self)
 
   while @is_swinging() { @step() }
 }
 
 fn Bench.step(edit self) {
   proved require @is_swinging()
-  claim @sand.total == old @sand.total
+  claim @sand.total == old @sand.total and spare_grains(self) == spare_grains(old self)
 
   swing = @coming[0]
   spout.leak(edit @sand, swing.release, @tick)

@@ -26,11 +26,11 @@ test "a puzzle forgives a hand that's a little off, but isn't solved by the aim 
   }
 }
 
-test "a wild puzzle has something to darken, and its patches are apart and on the glass" {
+test "a puzzle has something to darken, and its patches are apart and on the glass" {
   set_time_limit(120s)
-  for number in List.filled_by(40, i => 13 + i) + [1_000_000] {
+  for number in List.filled_by(52, i => 1 + i) + [1_000_000] {
     puzzle = level(number).puzzle()
-    expect puzzle.patches.count(patch => patch.goal == :darken) >= 3
+    expect puzzle.patches.count(patch => patch.goal == :darken) >= min(level(number).dark, 3)
     expect is_solved_by(puzzle, puzzle.solution)
     for i, patch in puzzle.patches {
       (center, radius) = (patch.spot.center(), F64(patch.spot.radius))

@@ -111,3 +111,18 @@ test "a large gallery shows its newest drawings first, and the rest on request" 
   expect captions(tab).last() == "1 swing, 1,300 grains"
   expect not tab.is_visible("Show older drawings")
 }
+
+// The page runs as JavaScript, so this also shows that it agrees with the rules' own tests.
+test "a drawing that the first version saved pours the same grains today" {
+  saved = `{"drawings":[{"swings":[{"release":`
+    + `{"knot":126,"pull_x":-380,"pull_y":280,"flick_x":600,"flick_y":-600},`
+    + `"ticks":2000}],"lamp":"moon"}]}`
+  tab = open_page()
+  tab.store(:local, "gallery", saved)
+  tab.click("Gallery")
+  tab.click("Pour it again")
+  wait(3s)
+  tab.click("Skip to the end")
+  expect tally(tab) == [400_000, 94_145, 105_855]
+    and tab.attribute("Moon", "aria-pressed") == "true"
+}

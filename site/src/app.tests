@@ -34,3 +34,18 @@ test "saved text that's been damaged is no obstacle" {
   tab.click("Gallery")
   expect tab.is_visible("No drawings yet")
 }
+
+test "saved text of the right shape is refused if it breaks a limit" {
+  swing = `{"release":{"knot":0,"pull_x":9,"pull_y":0,"flick_x":0,"flick_y":0},"ticks":2000}`
+  tab = open_page()
+  for (hints, swings, is_sound) in [(3, 3, true), (4, 4, false)] {
+    listed = List.filled(swings, Text(swing)).join(",")
+    tab.store(:local, "progress", "\{\"best\":[[1,{hints}]]}")
+    tab.store(:local, "gallery", `{"drawings":[{"lamp":"rose","swings":[` + listed + "]}]}")
+    tab.reload()
+    tab.click("Puzzles")
+    expect tab.texts(css("h2")) == [if is_sound { "2. Halo" } else { "1. To and Fro" }]
+    tab.click("Gallery")
+    expect tab.is_visible("No drawings yet") != is_sound
+  }
+}

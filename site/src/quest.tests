@@ -111,3 +111,23 @@ test "changing puzzles in the middle of a swing leaves nothing of it" {
   expect title(tab) == "13. Wild Swing" and tally(tab) == [200_000, 0, 0]
   expect tab.count(css(".picker .unsolved")) == 12
 }
+
+test "progress that the first version saved leads on to the same wild puzzle today" {
+  tab = open_puzzles()
+  tab.store(:local, "progress", `{"best":[[1,0],[3,2],[14,0]]}`)
+  tab.reload()
+  expect tab.is_visible("Puzzle 1, solved") and tab.is_visible("Puzzle 3, solved with hints")
+  tab.click("Wild puzzles")
+  expect title(tab) == "13. Wild Swing"
+  expect tab.texts(css(".darken .muted"))
+    == ["of 1,000", "of 2,400", "of 3,000", "of 1,000", "of 800"]
+  for hint in ["knot", "pull", "flick"] { tab.click("Hint: {hint}") }
+  expect aim_of(tab) == [41, 227, -210, 238, 85]
+
+  // Nothing is skipped, so all of this sand is poured a frame at a time.
+  tab.click("Release")
+  wait(21s)
+  expect outcome(tab) == "Solved!"
+  tab.click("Next puzzle")
+  expect title(tab) == "15. Wild Swing"
+}

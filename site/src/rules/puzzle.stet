@@ -40,6 +40,11 @@ pub type Verdict = untried | pouring | caught | missed(pale: Int, spoiled: Int) 
 // Only an empty funnel is judged, since a clear patch can be spoiled by the very last swing.
 pub fn Puzzle.judge(self, bench: Bench) -> Verdict {
   claim (result == :solved) == (bench.sand.in_funnel == 0 and are_all_met(@patches, bench.sand))
+  claim (result is :missed(_, _)) == (bench.sand.in_funnel == 0 and result != :solved)
+  claim if result is :missed(pale, spoiled) {
+    pale == @patches.count(patch => is_too_pale(patch, bench.sand))
+      and spoiled == @patches.count(patch => is_spoiled(patch, bench.sand))
+  }
 
   if not bench.is_empty() {
     return if bench.is_swinging() {
@@ -55,6 +60,14 @@ pub fn Puzzle.judge(self, bench: Bench) -> Verdict {
   unmet = read_all(@patches, bench.sand).filter(reading => not reading.is_met())
   pale = unmet.count(reading => reading.patch.goal == :darken)
   :missed(pale, unmet.size - pale)
+}
+
+spec fn is_too_pale(patch: Patch, sand: Sand) -> Bool {
+  patch.goal == :darken and sand.grains_in(patch.spot) < patch.limit
+}
+
+spec fn is_spoiled(patch: Patch, sand: Sand) -> Bool {
+  patch.goal == :keep_clear and sand.grains_in(patch.spot) > patch.limit
 }
 
 // The survey only proposes places. This decides what a patch there may ask of the player.
@@ -75,11 +88,13 @@ fn patch_that_fits(sand: Sand, spot: Spot, goal: Goal) -> Patch? {
   }
 }
 
-// This sand meets the patch. Nor can the patch be darkened without sand, or be called clear with
-// more than a few grains in it.
+// A dark patch asks for 55% of this sand's grains there, rounded down to a hundred. A clear one
+// forgives 50. The numbers are the README's, so that a change to a constant above is noticed.
 spec fn is_fair(patch: Patch, sand: Sand) -> Bool {
+  (limit, grains) = (patch.limit, sand.grains_in(patch.spot))
   match patch.goal {
-    :darken => 100 <= patch.limit <= sand.grains_in(patch.spot)
-    :keep_clear => patch.limit == stray_grains and sand.grains_in(patch.spot) <= stray_grains
+    :darken =>
+      limit >= 100 and limit % 100 == 0 and 100 * limit <= 55 * grains < 100 * (limit + 100)
+    :keep_clear => limit == 50 and grains <= 50
   }
 }

@@ -35,3 +35,19 @@ test "nobody is asked to darken a place that the release left bare" {
   puzzle = Puzzle(Release {}, 5, 0)
   expect puzzle.patches.size == 1 and puzzle.patches[0].spot.center().length() < 30.0
 }
+
+// The limit of a patch that's marked on a heap of this many grains.
+fn limit_on(grains: sand.Grains, goal: Goal) -> Int? {
+  var heap = Sand(grains)
+  while heap.in_funnel > 0 { heap.drop_grain(Cell { column: 9, row: 9 }) }
+  patch_that_fits(heap, Spot { column: 9, row: 9, radius: 2 }, goal)?.limit
+}
+
+test limit_on {
+  181, :darken    => none
+  182, :darken    => 100
+  1999, :darken   => 1000
+  2000, :darken   => 1100
+  50, :keep_clear => 50
+  51, :keep_clear => none
+}

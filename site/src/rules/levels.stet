@@ -102,7 +102,10 @@ pub const chosen: List<Level> = [
 
 pub fn level(number: Number) -> Level { chosen.get(number - 1) else wild(number) }
 
-pub fn Level.puzzle(self) -> Puzzle { Puzzle(@release, @dark, @clear) }
+// slow/every_puzzle.stet shows that this doesn't panic for any number.
+pub fn Level.puzzle(self) -> Puzzle {
+  Puzzle(@release, @dark, @clear) catch _ { panic("every level has something to darken") }
+}
 
 // A swing at or near a simple rhythm, which fills most of the glass and stays on it.
 fn wild(number: Number) -> Level {

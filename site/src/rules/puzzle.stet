@@ -15,15 +15,26 @@ pub const stray_grains = 50
 
 pub type Puzzle { pub readonly solution: Release, pub readonly patches: List<Patch> }
   claim every patch in @patches { is_fair(patch, poured(@solution)) }
+  // Without one, a swing could solve it by staying out of the way.
+  claim any patch in @patches { patch.goal == :darken }
 
 // The release that a puzzle was made from solves it.
 pub proof fn is_solved_by_its_release(puzzle: Puzzle) {
   claim if are_all_met(puzzle.patches, poured(puzzle.solution)) returns is_solved { is_solved }
 }
 
-// Marks up to `dark` patches to darken, and up to `clear` to keep clear.
+// No puzzle is solved for nothing: each has a place where the player has to lay sand.
+pub proof fn needs_sand(puzzle: Puzzle, sand: Sand) {
+  require are_all_met(puzzle.patches, sand)
+
+  claim any patch in puzzle.patches { sand.grains_in(patch.spot) >= 100 }
+}
+
+pub data NothingToDarken {}
+
+// Marks from one to `dark` patches to darken, and up to `clear` to keep clear.
 pub fn Puzzle.new(solution: Release, dark: Size, clear: Size) -> Puzzle {
-  claim result.solution == solution
+  claim if succeeds { result.solution == solution }
 
   sand = poured(solution)
   var patches = List<Patch>()
@@ -31,6 +42,7 @@ pub fn Puzzle.new(solution: Release, dark: Size, clear: Size) -> Puzzle {
     if patch_that_fits(sand, spot, goal) is some(patch) { patches.push(patch) }
   }
 
+  if not patches.any(patch => patch.goal == :darken) { fail NothingToDarken {} }
   Puzzle { solution, patches }
 }
 

@@ -51,3 +51,9 @@ test limit_on {
   50, :keep_clear => 50
   51, :keep_clear => none
 }
+
+test "a puzzle with nothing to darken is refused" {
+  expect Puzzle(ring, 0, 0) fails NothingToDarken {}
+  expect Puzzle(ring, 0, 3) fails NothingToDarken {}
+  expect Puzzle(ring, 1, 0).patches.size == 1
+}

@@ -18,9 +18,17 @@ pub type Sand {
   // Every grain is in the funnel, on the glass or off the edge.
   claim @in_funnel + @on_glass + @off_edge == @total
 
+// The grains in one cell, or for none, those that are off the edge.
+pub spec fn Sand.grains_at(self, place: Cell?) -> Int {
+  opaque
+
+  if place is some(cell) { @rows[cell.row][cell.column] } else { @off_edge }
+}
+
 // A full funnel over clean glass.
 pub fn Sand.new(total: Grains) -> Sand {
   claim result.total == total and result.in_funnel == total
+  claim every place: Cell? { result.grains_at(place) == 0 }
 
   rows = List.filled(glass.height, List.filled(glass.width, Grains(0)))
   Sand { total, in_funnel: total, on_glass: 0, off_edge: 0, rows }
@@ -36,6 +44,10 @@ pub fn Sand.drop_grain(edit self, landing: Cell?) {
       added = if landing == some(Cell { column, row }) { 1 } else { 0 }
       @rows[row][column] == old @rows[row][column] + added
     }
+  }
+
+  claim every place: Cell? {
+    @grains_at(place) == (old self).grains_at(place) + (if landing == place { 1 } else { 0 })
   }
 
   @in_funnel -= 1

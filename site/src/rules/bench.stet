@@ -1,7 +1,8 @@
 // A pendulum over its light table: the sand, the swings that have laid it, and any still to come.
+import ./glass { Cell }
 import ./release { Release }
 import ./sand { Sand }
-import ./spout { grains_a_tick }
+import ./spout { grains_a_tick, laid_in_tick }
 import ./vector { Vector }
 
 // A swing that isn't caught lasts this long, and pours one measure of sand.
@@ -27,8 +28,50 @@ pub type Bench {
   claim @sand.in_funnel == @sand.total - grains_a_tick * (@done.sum(ticks_of) + @tick)
   // It has enough left for the swings that are coming.
   claim grains_a_tick * (@coming.sum(ticks_of) - @tick) <= @sand.in_funnel
+  // Each place has just the grains that the swings have laid there. So the sand depends on nothing
+  // else, such as how time was cut into frames, or what has been caught, undone or swept.
+  claim every place: Cell? {
+    under_way = if @coming.is_empty() {
+      0
+    } else {
+      laid_by_swing(place, @coming[0].release, @tick, left_after(@done, @sand.total))
+    }
+
+    @sand.grains_at(place) == laid_by_all(place, @done, @sand.total) + under_way
+  }
 
 fn ticks_of(swing: Swing) -> Int { swing.ticks }
+
+spec fn left_after(swings: [Swing], total: Int) -> Int {
+  total - grains_a_tick * swings.sum(ticks_of)
+}
+
+// The grains that a release lays in a place in so many ticks, from a funnel with `in_funnel` in it.
+spec fn laid_by_swing(place: Cell?, release: Release, ticks: Int, in_funnel: Int) -> Int {
+  range_list(0, ticks)
+    .sum(tick => laid_in_tick(place, release, tick, in_funnel - grains_a_tick * tick))
+}
+
+// The grains that these swings lay in a place, one after another, from a full funnel.
+spec fn laid_by_all(place: Cell?, swings: [Swing], total: Int) -> Int {
+  last = swings.last() else return 0
+  earlier = swings[..swings.size - 1]
+  laid_by_all(place, earlier, total)
+    + laid_by_swing(place, last.release, last.ticks, left_after(earlier, total))
+}
+
+// The swings that will have been made, if none is caught.
+pub spec fn Bench.plan(self) -> [Swing] { @done + @coming }
+
+// Two benches that have made the same swings have every grain in the same place.
+pub proof fn swings_decide_the_sand(a: Bench, b: Bench) {
+  require a.sand.total == b.sand.total and a.done == b.done
+  require not a.is_swinging() and not b.is_swinging()
+
+  claim a.sand == b.sand
+
+  sand.is_known_by_its_places(a.sand, b.sand)
+}
 
 // What will be left in the funnel after the swings that are coming.
 spec fn spare_grains(bench: Bench) -> Int {
@@ -37,6 +80,7 @@ spec fn spare_grains(bench: Bench) -> Int {
 
 pub fn Bench.new(measures: Measures) -> Bench {
   claim result.sand.total == measures * measure and result.sand.in_funnel == result.sand.total
+  claim result.plan().is_empty()
 
   Bench { sand: Sand(measures * measure), done: [], coming: [], tick: 0 }
 }
@@ -62,7 +106,12 @@ pub fn Bench.spout(self) -> Vector? { (try @coming.first()).release.place_at(@ti
 
 // Lines up a swing after any that are coming, for as much of it as there will be sand for.
 pub fn Bench.add(edit self, swing: Swing) {
-  claim identical(@sand, old @sand)
+  claim identical(@sand, old @sand) and @done == old @done
+  spec room = spare_grains(old self) / grains_a_tick
+  claim if room == 0 { identical(self, old self) }
+  claim if room > 0 {
+    @plan() == (old self).plan() + [Swing { ..swing, ticks: min(swing.ticks, room) }]
+  }
 
   spare_ticks = @sand.in_funnel / grains_a_tick - (@coming.sum(ticks_of) - @tick)
   ticks = Ticks.of(min(swing.ticks, spare_ticks)) else return
@@ -70,9 +119,14 @@ pub fn Bench.add(edit self, swing: Swing) {
 }
 
 pub fn Bench.advance(edit self, ticks: Size) {
-  claim @sand.total == old @sand.total
+  claim @sand.total == old @sand.total and @plan() == (old self).plan()
+  claim @sand.in_funnel == max(old @sand.in_funnel - grains_a_tick * ticks, spare_grains(old self))
 
-  for _ in 0..ticks {
+  for passed in 0..ticks {
+    invariant @sand.total == old @sand.total and @plan() == (old self).plan()
+    invariant @sand.in_funnel == old @sand.in_funnel - grains_a_tick * passed
+    invariant spare_grains(self) == spare_grains(old self)
+
     if @coming.is_empty() { return }
     @step()
   }
@@ -82,6 +136,7 @@ pub fn Bench.advance(edit self, ticks: Size) {
 pub fn Bench.finish(edit self) {
   claim @sand.total == old @sand.total and not @is_swinging()
   claim @sand.in_funnel == spare_grains(old self)
+  claim @done == (old self).plan()
 
   while @is_swinging() { @step() }
 }
@@ -89,6 +144,7 @@ pub fn Bench.finish(edit self) {
 fn Bench.step(edit self) {
   proved require @is_swinging()
   claim @sand.total == old @sand.total and spare_grains(self) == spare_grains(old self)
+  claim @plan() == (old self).plan() and @sand.in_funnel == old @sand.in_funnel - grains_a_tick
 
   swing = @coming[0]
   spout.leak(edit @sand, swing.release, @tick)
@@ -102,6 +158,10 @@ fn Bench.step(edit self) {
 // Stops the funnel with a finger over its spout. What has been poured stays where it is.
 pub fn Bench.stop(edit self) {
   claim identical(@sand, old @sand) and not @is_swinging()
+  claim if old @tick == 0 { @done == old @done }
+  claim if old @tick > 0 {
+    @done == old @done + [Swing { ..old @coming[0], ticks: old @tick }]
+  }
 
   if @coming.first() is some(swing) and Ticks.of(@tick) is some(ticks) {
     @done.push(Swing { ..swing, ticks })
@@ -114,6 +174,7 @@ pub fn Bench.stop(edit self) {
 // Returns every grain to the funnel.
 pub fn Bench.sweep(edit self) {
   claim @sand.total == old @sand.total and @sand.in_funnel == @sand.total
+  claim @plan().is_empty()
 
   self = Bench { sand: Sand(@sand.total), done: [], coming: [], tick: 0 }
 }

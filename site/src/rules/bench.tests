@@ -41,6 +41,20 @@ test "the sand is the same, however the time is cut into frames" (frames: List<u
   expect bench == whole
 }
 
+test "a whole swing that's poured in uneven frames lays the sand of one pour" {
+  for release in [diagonal, pretzel, Release { knot: 126, pull_x: -380, flick_y: 600 }] {
+    var bench = Bench(1), frame = 0
+    bench.add(Swing { release })
+    while bench.is_swinging() {
+      bench.advance([2, 1, 0, 2, 25, 7][frame % 6])
+      frame += 1
+    }
+
+    // Six frames take 37 ticks, so 324 take 1,998 and the next one ends the swing.
+    expect frame == 325 and bench.sand == poured(release)
+  }
+}
+
 test "a caught funnel keeps the rest of its sand, and the next swing gets only that" {
   var bench = Bench(1)
   bench.add(Swing { release: diagonal })

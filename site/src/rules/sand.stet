@@ -25,6 +25,20 @@ pub spec fn Sand.grains_at(self, place: Cell?) -> Int {
   if place is some(cell) { @rows[cell.row][cell.column] } else { @off_edge }
 }
 
+pub proof fn is_known_by_its_places(a: Sand, b: Sand) {
+  require a.total == b.total
+  require every place: Cell? { a.grains_at(place) == b.grains_at(place) }
+
+  claim a == b
+
+  prove a.grains_at(none) == b.grains_at(none)
+  prove every row in 0..glass.height { a.rows[row] == b.rows[row] } by {
+    prove every column in 0..glass.width { a.rows[row][column] == b.rows[row][column] } by {
+      prove a.grains_at(Cell { column, row }) == b.grains_at(Cell { column, row })
+    }
+  }
+}
+
 // A full funnel over clean glass.
 pub fn Sand.new(total: Grains) -> Sand {
   claim result.total == total and result.in_funnel == total

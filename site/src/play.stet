@@ -64,8 +64,7 @@ pub fn start_over(release: Release) {
 
 // Starts to pour a drawing again, on clean glass.
 pub fn load(saved: Drawing) {
-  @bench.sweep()
-  for swing in saved.swings { @bench.add(swing) }
+  @bench.load(saved.swings)
   @lamp = saved.lamp
   @aim = saved.swings.last()?.release else @aim
 }

@@ -24,6 +24,8 @@ pub type Bench {
   tick: Size,
 }
   claim if @coming.is_empty() { @tick == 0 } else { @tick < @coming[0].ticks }
+  // It holds whole measures, so no odd grains are left over that a tick couldn't pour.
+  claim @sand.total >= measure and @sand.total % measure == 0
   // The funnel has leaked at a steady rate while it swung, and at no other time.
   claim @sand.in_funnel == @sand.total - grains_a_tick * (@done.sum(ticks_of) + @tick)
   // It has enough left for the swings that are coming.
@@ -121,11 +123,12 @@ pub fn Bench.add(edit self, swing: Swing) {
 pub fn Bench.advance(edit self, ticks: Size) {
   claim @sand.total == old @sand.total and @plan() == (old self).plan()
   claim @sand.in_funnel == max(old @sand.in_funnel - grains_a_tick * ticks, spare_grains(old self))
+  claim @done.size >= old @done.size
 
   for passed in 0..ticks {
     invariant @sand.total == old @sand.total and @plan() == (old self).plan()
     invariant @sand.in_funnel == old @sand.in_funnel - grains_a_tick * passed
-    invariant spare_grains(self) == spare_grains(old self)
+    invariant spare_grains(self) == spare_grains(old self) and @done.size >= old @done.size
 
     if @coming.is_empty() { return }
     @step()
@@ -145,6 +148,7 @@ fn Bench.step(edit self) {
   proved require @is_swinging()
   claim @sand.total == old @sand.total and spare_grains(self) == spare_grains(old self)
   claim @plan() == (old self).plan() and @sand.in_funnel == old @sand.in_funnel - grains_a_tick
+  claim @done.size >= old @done.size
 
   swing = @coming[0]
   spout.leak(edit @sand, swing.release, @tick)
@@ -179,14 +183,49 @@ pub fn Bench.sweep(edit self) {
   self = Bench { sand: Sand(@sand.total), done: [], coming: [], tick: 0 }
 }
 
+// Sweeps the glass, and lines up these swings. None is cut short if there's sand for them all.
+pub fn Bench.load(edit self, swings: [Swing]) {
+  claim @sand.total == old @sand.total and @sand.in_funnel == @sand.total
+  claim if left_after(swings, @sand.total) >= 0 { @plan() == swings }
+
+  @sweep()
+  for at, swing in swings {
+    invariant @sand.total == old @sand.total and @sand.in_funnel == @sand.total
+    invariant if left_after(swings, @sand.total) >= 0 { @plan() == swings[..at] }
+
+    @add(swing)
+  }
+}
+
 // Returns the grains of the latest swing to the funnel, by pouring the others again.
 pub fn Bench.undo(edit self) {
-  claim @sand.total == old @sand.total
+  claim @sand.total == old @sand.total and not @is_swinging()
+  claim if old @is_swinging() or (old @done).is_empty() {
+    @done == old @done
+  } else {
+    @done == (old @done)[..old @done.size - 1]
+  }
 
   var kept = copy @done
   if not @is_swinging() { _ = kept.pop() }
-  @sweep()
-  for swing in kept { @add(swing) }
-
+  @load(kept)
   @finish()
+}
+
+// Undo puts every grain back where it was before the swing, however far the swing has gone.
+pub fn is_undone(before: Bench, swing: Swing, ticks: Size) -> Bool {
+  require not before.is_swinging() and not before.is_empty()
+
+  claim result
+
+  var bench = copy before
+  bench.add(swing)
+  bench.advance(ticks)
+  prove bench.plan().size == before.done.size + 1
+  prove bench.done.size == before.done.size + (if bench.is_swinging() { 0 } else { 1 })
+  prove bench.done[..before.done.size] == bench.plan()[..before.done.size]
+  prove bench.done[..before.done.size] == before.done
+  bench.undo()
+  proof swings_decide_the_sand(bench, before)
+  bench == before
 }

@@ -94,3 +94,15 @@ test "undo takes back the latest swing, even one that's under way" {
   bench.undo()
   expect bench == Bench(2)
 }
+
+test "undo keeps the earlier swings in order, and drops those that were still to come" {
+  swings = [(diagonal, 30), (pretzel, 20), (diagonal.mirrored(), 10), (pretzel, 40)].map(
+    ((release, ticks)) => Swing { release, ticks: Ticks(ticks) }
+  )
+  var bench = Bench(1)
+  bench.load(swings)
+  bench.advance(55)
+  bench.undo()
+  expect bench.done == swings[..2] and bench.sand.in_funnel == 195_000 and not bench.is_swinging()
+  expect is_undone(bench, Swing { release: pretzel }, 2000)
+}

@@ -1,6 +1,6 @@
 // A drawing is kept as the swings that made it, since pouring them again lays the very same grains.
 import json { Json }
-import ./bench { Bench, Swing, Ticks, longest_swing }
+import ./bench { Bench, Swing, Ticks, longest_swing, measure }
 import ./knot { Knot }
 import ./lamp { Lamp }
 import ./release { Flick, PullX, PullY, Release }
@@ -18,9 +18,25 @@ fn has_sand_for(swings: [Swing]) -> Bool {
 
 // A bench with clean glass, and the drawing's swings lined up.
 pub fn Drawing.lined_up(self) -> Bench {
+  claim result.plan() == @swings
+  claim result.sand.total == measures * measure and result.sand.in_funnel == result.sand.total
+
   var bench = Bench(measures)
-  for swing in @swings { bench.add(swing) }
+  bench.load(@swings)
   bench
+}
+
+// Whatever has been done on a free table, its swings make a drawing that pours the same sand.
+pub fn pours_again(original: Bench, lamp: Lamp) -> Bool {
+  require original.sand.total == measures * measure and not original.is_swinging()
+
+  claim result
+
+  if not has_sand_for(original.done) { return false }
+  var again = Drawing { swings: original.done, lamp }.lined_up()
+  again.finish()
+  proof bench.swings_decide_the_sand(again, original)
+  again.sand == original.sand
 }
 
 // The finished glass, with four bytes for each cell.

@@ -12,6 +12,7 @@ test "a drawing that's poured again has every grain in the same cell" {
   var again = Drawing { swings: bench.done, lamp: :jade }.lined_up()
   again.finish()
   expect again == bench and bench.is_empty() and bench.sand.off_edge > 0
+  expect pours_again(bench, :rose)
 }
 
 test "a drawing is read back from its code" (drawing: Drawing) {

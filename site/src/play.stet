@@ -1,5 +1,5 @@
 // What's on the table, and the passing of time.
-import ./rules/bench { Bench, Swing }
+import ./rules/bench { Bench, measure }
 import ./rules/drawing { Drawing }
 import ./rules/lamp { Lamp }
 import ./rules/levels
@@ -19,6 +19,10 @@ pub var mode = Mode.intro
 pub var bench = new_station(:intro).bench
 pub var aim = new_station(:intro).aim
 pub var lamp = Lamp.amber
+
+// The proofs about playing a puzzle, and about pouring a drawing again, need these tables.
+tested claim if @mode == :puzzles { @bench.sand.total == measure and @bench.done.size <= 1 }
+tested claim if @mode == :free { @bench.sand.total == drawing.measures * measure }
 
 // Each mode has a table of its own, which waits here while another is in use.
 data Station { bench: Bench, aim: Release, lamp: Lamp = :amber }
@@ -71,9 +75,7 @@ pub fn load(saved: Drawing) {
 
 // A puzzle is solved by one release, so only a free drawing keeps its earlier sand.
 pub fn let_go() {
-  @bench.stop()
-  if @mode != :free or @bench.is_empty() { @bench.sweep() }
-  @bench.add(Swing { release: @aim })
+  @bench.let_go(@aim, keeps_sand: @mode == :free)
   @funnel = @aim.pull()
 }
 

@@ -90,11 +90,26 @@ pub fn Bench.new(measures: Measures) -> Bench {
 // The sand that a funnel with one measure in it lays, from this release until it's empty.
 pub fn poured(release: Release) -> Sand {
   claim result.total == measure and result.in_funnel == 0
+  claim every place: Cell? {
+    result.grains_at(place) == laid_by_all(place, [Swing { release }], measure)
+  }
 
   var bench = Bench(1)
   bench.add(Swing { release })
   bench.finish()
   bench.sand
+}
+
+// However a bench has come to the end of that one swing, it has that sand.
+pub proof fn ends_as_poured(bench: Bench, release: Release) {
+  require bench.sand.total == measure and bench.is_empty()
+  require bench.plan() == [Swing { release }]
+
+  claim if poured(release) returns whole { bench.sand == whole }
+
+  prove not bench.is_swinging()
+
+  if poured(release) returns whole { sand.is_known_by_its_places(bench.sand, whole) }
 }
 
 pub fn Bench.is_swinging(self) -> Bool { not @coming.is_empty() }
@@ -118,6 +133,20 @@ pub fn Bench.add(edit self, swing: Swing) {
   spare_ticks = @sand.in_funnel / grains_a_tick - (@coming.sum(ticks_of) - @tick)
   ticks = Ticks.of(min(swing.ticks, spare_ticks)) else return
   @coming.push(Swing { ..swing, ticks })
+}
+
+// Catches any swing that's under way, and starts this one. An empty funnel is always refilled.
+pub fn Bench.let_go(edit self, release: Release, keeps_sand: Bool) {
+  claim @sand.total == old @sand.total and @swing_under_way()?.release == release
+  claim if keeps_sand and not old @is_empty() {
+    identical(@sand, old @sand)
+  } else {
+    @sand.in_funnel == @sand.total and @plan() == [Swing { release }]
+  }
+
+  @stop()
+  if not keeps_sand or @is_empty() { @sweep() }
+  @add(Swing { release })
 }
 
 pub fn Bench.advance(edit self, ticks: Size) {

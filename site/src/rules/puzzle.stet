@@ -1,9 +1,10 @@
 // A puzzle is made backwards. A release is poured, and the patches are marked on what it drew.
-import ./bench { Bench, poured }
+import ./bench { Bench, Swing, ends_as_poured, longest_swing, measure, poured }
 import ./glass { Spot }
 import ./patch { Goal, Patch, are_all_met, read_all }
 import ./release { Release }
 import ./sand { Sand }
+import ./spout
 import ./survey
 
 // A patch asks for this share of what the puzzle's own release laid there, so that a swing
@@ -21,6 +22,26 @@ pub type Puzzle { pub readonly solution: Release, pub readonly patches: List<Pat
 // The release that a puzzle was made from solves it.
 pub proof fn is_solved_by_its_release(puzzle: Puzzle) {
   claim if are_all_met(puzzle.patches, poured(puzzle.solution)) returns is_solved { is_solved }
+}
+
+// It does so as the page plays it too: after whatever was on the table, in frames of any lengths,
+// and whether the player waits for the end or skips to it.
+pub fn is_solved_in_play(puzzle: Puzzle, take played: Bench, frames: [Size]) -> Bool {
+  require played.sand.total == measure
+
+  claim result
+
+  played.let_go(puzzle.solution, keeps_sand: false)
+  for at, ticks in frames {
+    invariant played.sand.total == measure and played.plan() == [Swing { release: puzzle.solution }]
+    invariant played.sand.in_funnel == max(measure - spout.grains_a_tick * frames[..at].sum(), 0)
+
+    played.advance(ticks)
+  }
+
+  if frames.sum() < longest_swing { played.finish() }
+  proof ends_as_poured(played, puzzle.solution)
+  puzzle.judge(played) == :solved
 }
 
 // No puzzle is solved for nothing: each has a place where the player has to lay sand.

@@ -57,3 +57,12 @@ test "a puzzle with nothing to darken is refused" {
   expect Puzzle(ring, 0, 3) fails NothingToDarken {}
   expect Puzzle(ring, 1, 0).patches.size == 1
 }
+
+test "a puzzle's release solves it in play, whatever was being poured before" {
+  puzzle = Puzzle(ring, 3, 1)
+  var messy = Bench(1)
+  messy.let_go(Release { pull_x: 20 }, keeps_sand: false)
+  messy.advance(700)
+  expect is_solved_in_play(puzzle, messy, [3, 0, 900])
+  expect is_solved_in_play(puzzle, messy, List.filled(300, Size(7)))
+}

@@ -11,6 +11,7 @@ pub fn Gallery.keep(edit self, drawing: Drawing) {
   // Saving one drawing never loses another, and saving it twice doesn't hang it twice.
   claim every other in old @drawings { @drawings.has(other) }
   claim if (old @drawings).has(drawing) { identical(self, old self) }
+  claim if not (old @drawings).has(drawing) { @drawings == [drawing] + old @drawings }
 
   if not @drawings.has(drawing) { @drawings.insert(0, drawing) }
 }
@@ -18,6 +19,7 @@ pub fn Gallery.keep(edit self, drawing: Drawing) {
 pub fn Gallery.remove(edit self, drawing: Drawing) {
   claim not @drawings.has(drawing)
   claim every other in old @drawings { other == drawing or @drawings.has(other) }
+  claim @drawings == (old @drawings).filter(other => other != drawing)
 
   @drawings.retain(other => other != drawing)
 }

@@ -11,6 +11,14 @@ pub type Hints = Int where 0 <= it <= 3
 pub fn with_hints(aim: Release, solution: Release, hints: Hints) -> Release {
   claim if hints == 3 { result == solution }
 
+  // Each hint sets its own part and the earlier ones, and gives away nothing of the rest.
+  claim result.knot == if hints >= 1 { solution.knot } else { aim.knot }
+  spec pulled = if hints >= 2 { solution } else { aim }
+  claim result.pull_x == pulled.pull_x and result.pull_y == pulled.pull_y
+  claim if hints < 3 {
+    result.flick_x == aim.flick_x and result.flick_y == aim.flick_y
+  }
+
   match hints {
     0 => aim
     1 => Release { ..aim, knot: solution.knot }
@@ -31,15 +39,28 @@ pub fn Progress.record(edit self, number: Number, hints: Hints) {
   // Solving a puzzle never makes any record worse.
   claim every other, before in old @best { @best.get(other) is some(after) and after <= before }
 
+  // Nor does it earn more than was done: no other puzzle changes, and hints aren't forgotten.
+  claim every other: Int {
+    other == number or @best.get(other) == (old @best).get(other)
+  }
+
+  claim @best.get(number) == hints or @best.get(number) == (old @best).get(number)
+
   @best[number] = min(hints, @best.get(number) else hints)
 }
 
 pub fn Progress.standing(self, number: Number) -> Standing {
+  claim (result == :unsolved) == (not @best.has(number))
+  claim (result == :unaided) == (@best.get(number) == 0)
+
   hints = @best.get(number) else return :unsolved
   if hints == 0 { :unaided } else { :helped }
 }
 
 pub fn Progress.first_unsolved(self, from: Number = 1) -> Number {
+  claim result >= from and every passed in from..result { @best.has(passed) }
+  claim not @best.has(result) or result == 1_000_000
+
   var number = from
   while @best.has(number) { number = Number.of(number + 1) else break }
   number

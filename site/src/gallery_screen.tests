@@ -1,6 +1,6 @@
 import json
 import test_tabs { BrowserTab, css, role, wait }
-import ./helpers { is_sandy, open_page, pour, tally }
+import ./helpers { aim_of, is_sandy, open_page, pour, tally }
 import ./rules/bench { Swing }
 import ./rules/gallery { Gallery }
 import ./rules/release { Release }
@@ -54,6 +54,37 @@ test "a finished drawing saves itself, and stays deleted" {
   tab.click("Free drawing")
   expect not tab.has_text(css(".panel"), "Finished and saved.") and tab.is_enabled("Save")
   expect captions(tab).is_empty()
+}
+
+test "the same swings under another lamp save themselves too" {
+  tab = open_page()
+  tab.click("Free drawing")
+  for lamp in ["Amber", "Jade"] {
+    tab.click("Release")
+    tab.click(lamp)
+    tab.click("Skip to the end")
+    for _ in 0..2 { pour(tab, aim_of(tab)) }
+    expect tab.has_text(css(".panel"), "Finished and saved.")
+  }
+
+  expect captions(tab).size == 2
+}
+
+test "a deleted drawing isn't brought back by playing a puzzle, but is by finishing it again" {
+  tab = open_page()
+  tab.click("Free drawing")
+  for _ in 0..3 { pour(tab, across) }
+  tab.click("Gallery")
+  tab.click("Delete")
+  tab.click("Puzzles")
+  pour(tab, down)
+  tab.click("Free drawing")
+  expect captions(tab).is_empty()
+
+  tab.click("Free drawing")
+  tab.click("Undo")
+  pour(tab, across)
+  expect captions(tab) == ["3 swings, 600,000 grains"]
 }
 
 test "a deleted drawing can be kept after all" {
@@ -125,4 +156,16 @@ test "a drawing that the first version saved pours the same grains today" {
   tab.click("Skip to the end")
   expect tally(tab) == [400_000, 94_145, 105_855]
     and tab.attribute("Moon", "aria-pressed") == "true"
+}
+
+test "pouring a finished drawing again doesn't save it, whatever was on the table before" {
+  tab = open_page()
+  tab.click("Free drawing")
+  for _ in 0..3 { pour(tab, across) }
+  pour(tab, down)
+  tab.click("Gallery")
+  tab.click("Pour it again")
+  tab.click("Jade")
+  tab.click("Skip to the end")
+  expect tally(tab) == [0, 600_000, 0] and captions(tab).size == 1
 }

@@ -20,6 +20,9 @@ pub var bench = new_station(:intro).bench
 pub var aim = new_station(:intro).aim
 pub var lamp = Lamp.amber
 
+// How many times the player has let the funnel go over the free table.
+pub var free_releases = 0
+
 // The proofs about playing a puzzle, and about pouring a drawing again, need these tables.
 tested claim if @mode == :puzzles { @bench.sand.total == measure and @bench.done.size <= 1 }
 tested claim if @mode == :free { @bench.sand.total == drawing.measures * measure }
@@ -76,6 +79,7 @@ pub fn load(saved: Drawing) {
 // A puzzle is solved by one release, so only a free drawing keeps its earlier sand.
 pub fn let_go() {
   @bench.let_go(@aim, keeps_sand: @mode == :free)
+  if @mode == :free { @free_releases += 1 }
   @funnel = @aim.pull()
 }
 

@@ -2,7 +2,6 @@
 import storage
 import widgets/toasts
 import ./play
-import ./rules/bench { Swing }
 import ./rules/drawing { Drawing }
 import ./rules/gallery { Gallery }
 
@@ -16,15 +15,15 @@ pub live is_blank = play.bench.sand.in_funnel == play.bench.sand.total
 pub live is_saved = not play.is_swinging and @drawings.has(@current) and not @saved.has_failed
 pub live can_save = not (@is_blank or play.is_swinging or @is_saved)
 
-// The swings of the last drawing that was finished or opened. It isn't saved by itself again, or it
-// would come back after being deleted.
-var last_finished: List<Swing> = []
+// The count of releases when a drawing was last finished or opened. Nothing saves itself until
+// there has been another, or a drawing would come back after being deleted.
+var releases_seen = 0
 
 task save_when_finished {
   run while play.mode == :free and play.bench.is_empty()
 
-  if @last_finished != play.bench.done { save() }
-  @last_finished = play.bench.done
+  if @releases_seen != play.free_releases { save() }
+  @releases_seen = play.free_releases
 }
 
 pub fn save() { keep(@current) }
@@ -47,7 +46,7 @@ pub fn sweep() {
 pub fn open(drawing: Drawing) {
   play.switch_to(:free)
   set_aside("Your unsaved drawing was swept away.")
-  @last_finished = drawing.swings
+  @releases_seen = play.free_releases
   play.load(drawing)
 }
 

@@ -29,7 +29,7 @@ fn main() -> u8 {
       faulty += 1
     }
 
-    Console.print("{first + count - 1} made, {faulty} faulty")
+    Log.line("{first + count - 1} made, {faulty} faulty")
   }
 
   if faulty == 0 { 0 } else { 1 }

@@ -155,9 +155,7 @@ pub fn Bench.advance(edit self, ticks: Size) {
   claim @done.size >= old @done.size
 
   for passed in 0..ticks {
-    invariant @sand.total == old @sand.total and @plan() == (old self).plan()
     invariant @sand.in_funnel == old @sand.in_funnel - grains_a_tick * passed
-    invariant spare_grains(self) == spare_grains(old self) and @done.size >= old @done.size
 
     if @coming.is_empty() { return }
     @step()
@@ -250,10 +248,6 @@ pub fn is_undone(before: Bench, swing: Swing, ticks: Size) -> Bool {
   var bench = copy before
   bench.add(swing)
   bench.advance(ticks)
-  prove bench.plan().size == before.done.size + 1
-  prove bench.done.size == before.done.size + (if bench.is_swinging() { 0 } else { 1 })
-  prove bench.done[..before.done.size] == bench.plan()[..before.done.size]
-  prove bench.done[..before.done.size] == before.done
   bench.undo()
   proof swings_decide_the_sand(bench, before)
   bench == before

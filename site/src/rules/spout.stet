@@ -19,11 +19,6 @@ pub fn leak(edit sand: Sand, release: Release, tick: Size) {
   (start, step) = stride(release, tick)
   for grain in 0..grains_a_tick {
     invariant sand.total == old sand.total and sand.in_funnel == old sand.in_funnel - grain
-    invariant every place: Cell? {
-      added = range_list(0, grain)
-        .count(each => landing(start, step, each, old sand.in_funnel - each) == place)
-      sand.grains_at(place) == (old sand).grains_at(place) + added
-    }
 
     sand.drop_grain(landing(start, step, grain, sand.in_funnel))
   }

@@ -41,3 +41,26 @@ test "Catch stops the sand, and is only offered during a swing" {
   wait(1s)
   expect tally(tab) == caught and caught[1] > 0 and tab.is_disabled("Catch")
 }
+
+// A frame is then a tick and two thirds, and dropping the fraction would pour only 12,000.
+test "sand runs at 10,000 grains a second on a screen with 60 frames" {
+  tab = open_puzzles()
+  tab.set_frame_rate(60)
+  tab.click("Release")
+  wait(2s)
+  expect 19_600 <= tally(tab)[1] <= 20_000
+}
+
+test "a swing waits while its tab is hidden" {
+  tab = open_puzzles()
+  tab.click("Release")
+  wait(1s)
+  before = tally(tab)[1]
+  tab.hide()
+  wait(30s)
+  tab.show()
+  wait(200ms)
+
+  // The gap counts as a quarter of a second, and one more frame may have come.
+  expect before < tally(tab)[1] <= before + 4500
+}

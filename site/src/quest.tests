@@ -131,3 +131,17 @@ test "progress that the first version saved leads on to the same wild puzzle tod
   tab.click("Next puzzle")
   expect title(tab) == "15. Wild Swing"
 }
+
+test "one hint counts as help, until the puzzle is opened again and solved without it" {
+  tab = open_puzzles()
+  tab.click("Hint: knot")
+  tab.click("Free drawing")
+  tab.click("Puzzles")
+  pour(tab, to_and_fro)
+  expect tab.is_visible("Puzzle 1, solved with hints")
+
+  tab.click("Puzzle 1, solved with hints")
+  expect tab.is_visible("Puzzle 1, solved with hints")
+  pour(tab, to_and_fro)
+  expect tab.is_visible("Puzzle 1, solved") and tab.count(css(".picker .unsolved")) == 11
+}

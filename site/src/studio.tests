@@ -49,6 +49,17 @@ test "swept sand can be put back, even from the middle of a swing" {
   expect tally(tab) == before and is_sandy(tab, -150.0, 0.0)
 }
 
+test "the glass is painted again when a drawing replaces one with just as much sand" {
+  tab = open_studio()
+  pour(tab, across)
+  tab.click("Sweep")
+  pour(tab, down)
+  expect is_bare(tab, -150.0, 0.0) and is_sandy(tab, 0.0, 120.0)
+  tab.click("Put it back")
+  wait(1s)
+  expect is_sandy(tab, -150.0, 0.0) and is_bare(tab, 0.0, 120.0)
+}
+
 test "Mirror exchanges left and right in the aim" {
   tab = open_studio()
   set_aim(tab, [7, 100, 50, -30, 20])

@@ -1,0 +1,81 @@
+// A drawing that isn't in the gallery is never lost without a word, however it came to be unsaved.
+import json
+import test_tabs { BrowserTab, css, open_blank_tab, wait }
+import ./helpers { drag, pour }
+import ./rules/drawing { Drawing }
+import ./rules/gallery { Gallery }
+
+with test_tabs
+
+const across: List<Int> = [0, 300, 0, 0, 0]
+const swing_across = "_0.300.0.0.0.2000"
+
+// The ways that the free table can come to hold such a drawing.
+table Unsaved | lamp: Str | swings: Size {
+  begun       | "amber"   | 1
+  linked      | "moon"    | 3
+  relit       | "jade"    | 3
+  deleted     | "amber"   | 3
+}
+
+fn Unsaved.code(self) -> Text { @lamp + swing_across.repeat(@swings) }
+
+// The gallery has one other drawing, to pour in its place.
+fn open_with(unsaved: Unsaved) -> BrowserTab {
+  other = drawing.from_code("rose_0.0.200.0.0.50") else panic("the code is sound")
+  tab = open_blank_tab()
+  tab.store(:local, "gallery", json.encode(Gallery { drawings: [other] }))
+  tab.visit(if unsaved == :linked { "/?drawing={unsaved.code()}" } else { "/" })
+  tab.set_frame_rate(5)
+  tab.click("Free drawing")
+  if unsaved != :linked {
+    for _ in 0..unsaved.swings { pour(tab, across) }
+  }
+
+  match unsaved {
+    :begun => {}
+    :linked => tab.click("Skip to the end")
+    :relit => tab.click("Jade")
+    :deleted => {
+      tab.click("Gallery")
+      tab.click(css("li:first-child [aria-label='Delete']"))
+      tab.click("Free drawing")
+    }
+  }
+
+  tab
+}
+
+type Clearing = sweep | other_drawing | button | key | drag
+
+fn clear_by(tab: BrowserTab, clearing: Clearing) {
+  match clearing {
+    :sweep => tab.click("Sweep")
+    :other_drawing => {
+      tab.click("Gallery")
+      tab.click(css("li:last-child [aria-label='Pour it again']"))
+    }
+    :button => tab.click("Release")
+    :key => tab.press("r")
+    :drag => drag(tab, (100.0, 150.0), (200.0, 100.0))
+  }
+}
+
+fn newest_saved(tab: BrowserTab) -> Text {
+  json.decode<Gallery>(tab.stored(:local, "gallery") else "").drawings[0].code()
+}
+
+test "whatever clears the glass offers to put back the whole of an unsaved drawing" {
+  set_time_limit(3m)
+  (unsaved, clearing) = (each(Unsaved.all), each(Clearing.all))
+
+  // A release only clears the glass when the funnel is empty.
+  if unsaved == :begun and clearing is :button | :key | :drag { return }
+
+  tab = open_with(unsaved)
+  clear_by(tab, clearing)
+  tab.click("Put it back")
+  wait(1s)
+  tab.click("Save")
+  expect newest_saved(tab) == unsaved.code()
+}

@@ -5,6 +5,7 @@ import ./rules/lamp { Lamp }
 import ./rules/levels
 import ./rules/release { Release, ticks_a_second }
 import ./rules/vector { Vector }
+import ./studio
 
 pub table Mode | label: Str {
   intro        | "Intro"
@@ -78,6 +79,7 @@ pub fn load(saved: Drawing) {
 
 // A puzzle is solved by one release, so only a free drawing keeps its earlier sand.
 pub fn let_go() {
+  if @mode == :free and @bench.is_empty() { studio.set_aside() }
   @bench.let_go(@aim, keeps_sand: @mode == :free)
   if @mode == :free { @free_releases += 1 }
   @funnel = @aim.pull()

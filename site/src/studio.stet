@@ -38,20 +38,20 @@ pub action delete(drawing: Drawing) {
 }
 
 pub fn sweep() {
-  set_aside("The sand is back in the funnel.")
+  set_aside(notice: "The sand is back in the funnel.")
   play.start_over(play.aim)
 }
 
 // Pours a drawing again on the free table, in place of whatever is there.
 pub fn open(drawing: Drawing) {
   play.switch_to(:free)
-  set_aside("Your unsaved drawing was swept away.")
+  set_aside()
   @releases_seen = play.free_releases
   play.load(drawing)
 }
 
 // Call this before the glass is cleared. It offers a way back, unless nothing would be lost.
-fn set_aside(notice: Str) {
+pub fn set_aside(notice: Str = "Your unsaved drawing was swept away.") {
   play.stop()
   if @can_save { offer_to_restore(@current, notice) }
 }

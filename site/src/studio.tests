@@ -34,6 +34,9 @@ test "a release from an empty funnel starts a new drawing" {
   expect tally(tab) == [0, 600_000, 0]
   pour(tab, down)
   expect tally(tab) == [400_000, 200_000, 0] and is_bare(tab, -150.0, 0.0)
+
+  // The old one had saved itself.
+  expect not tab.is_visible("Put it back")
 }
 
 test "swept sand can be put back, even from the middle of a swing" {

@@ -169,3 +169,14 @@ test "pouring a finished drawing again doesn't save it, whatever was on the tabl
   tab.click("Skip to the end")
   expect tally(tab) == [0, 600_000, 0] and captions(tab).size == 1
 }
+
+test "a saved drawing isn't called unsaved because it's only half poured" {
+  tab = with_saved(across)
+  for _ in 0..2 {
+    tab.click("Gallery")
+    tab.click("Pour it again")
+    wait(2s)
+  }
+
+  expect not tab.is_visible("Put it back")
+}

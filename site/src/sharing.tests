@@ -64,3 +64,12 @@ test "a friend's finished drawing can be put back after a release has swept it a
   wait(1s)
   expect tally(tab) == [0, 600_000, 0]
 }
+
+test "a friend's drawing that's swept while it's being poured is put back whole" {
+  tab = open_page("/?drawing=moon{"_5.300.0.0.200.2000".repeat(3)}")
+  wait(2s)
+  tab.click("Sweep")
+  tab.click("Put it back")
+  wait(1s)
+  expect tally(tab) == [0, 600_000, 0]
+}

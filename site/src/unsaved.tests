@@ -13,6 +13,7 @@ const swing_across = "_0.300.0.0.0.2000"
 // The ways that the free table can come to hold such a drawing.
 table Unsaved | lamp: Str | swings: Size {
   begun       | "amber"   | 1
+  arriving    | "moon"    | 3
   linked      | "moon"    | 3
   relit       | "jade"    | 3
   deleted     | "amber"   | 3
@@ -25,15 +26,17 @@ fn open_with(unsaved: Unsaved) -> BrowserTab {
   other = drawing.from_code("rose_0.0.200.0.0.50") else panic("the code is sound")
   tab = open_blank_tab()
   tab.store(:local, "gallery", json.encode(Gallery { drawings: [other] }))
-  tab.visit(if unsaved == :linked { "/?drawing={unsaved.code()}" } else { "/" })
+  is_from_link = unsaved is :arriving | :linked
+  tab.visit(if is_from_link { "/?drawing={unsaved.code()}" } else { "/" })
   tab.set_frame_rate(5)
   tab.click("Free drawing")
-  if unsaved != :linked {
+  if not is_from_link {
     for _ in 0..unsaved.swings { pour(tab, across) }
   }
 
   match unsaved {
     :begun => {}
+    :arriving => wait(2s)
     :linked => tab.click("Skip to the end")
     :relit => tab.click("Jade")
     :deleted => {
@@ -70,7 +73,7 @@ test "whatever clears the glass offers to put back the whole of an unsaved drawi
   (unsaved, clearing) = (each(Unsaved.all), each(Clearing.all))
 
   // A release only clears the glass when the funnel is empty.
-  if unsaved == :begun and clearing is :button | :key | :drag { return }
+  if unsaved is :begun | :arriving and clearing is :button | :key | :drag { return }
 
   tab = open_with(unsaved)
   clear_by(tab, clearing)

@@ -52,7 +52,8 @@ pub fn open(drawing: Drawing) {
 
 // Call this before the glass is cleared. It offers a way back, unless nothing would be lost.
 pub fn set_aside(notice: Str = "Your unsaved drawing was swept away.") {
-  play.stop()
+  // The player's own swing ends here, but a drawing that's being poured again is kept whole.
+  if @releases_seen == play.free_releases { play.skip() } else { play.stop() }
   if @can_save { offer_to_restore(@current, notice) }
 }
 

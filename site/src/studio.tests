@@ -98,3 +98,10 @@ test "a free drawing doesn't solve a puzzle" {
   tab.click("Puzzles")
   expect tab.count(css(".picker .unsolved")) == 12
 }
+
+test "the browser asks before a reload loses a swing that isn't saved" {
+  tab = open_studio()
+  pour(tab, across)
+  tab.reload()
+  expect tab.browser_messages() == ["Leave site?"]
+}

@@ -1,7 +1,7 @@
 // A drawing that isn't in the gallery is never lost without a word, however it came to be unsaved.
 import json
 import test_tabs { BrowserTab, css, open_blank_tab, wait }
-import ./helpers { drag, pour }
+import ./helpers { drag, open_page, pour }
 import ./rules/drawing { Drawing }
 import ./rules/gallery { Gallery }
 
@@ -81,4 +81,47 @@ test "whatever clears the glass offers to put back the whole of an unsaved drawi
   wait(1s)
   tab.click("Save")
   expect newest_saved(tab) == unsaved.code()
+}
+
+fn asks_before_leaving(tab: BrowserTab) -> Bool {
+  tab.reload()
+  tab.browser_messages() == ["Leave site?"]
+}
+
+test "the browser asks before any unsaved drawing is left, in or out of sight" {
+  set_time_limit(3m)
+  tab = open_with(each(Unsaved.all))
+  tab.click(each("Free drawing", "Gallery"))
+  expect asks_before_leaving(tab)
+}
+
+test "it asks in the middle of a first swing, and from every screen" {
+  tab = open_page()
+  tab.click("Free drawing")
+  tab.click("Release")
+  wait(1s)
+  tab.click(each("Intro", "Puzzles", "Free drawing", "Gallery"))
+  expect asks_before_leaving(tab)
+}
+
+test "it asks if the gallery has a drawing that the browser had no room for" {
+  tab = open_with(:begun)
+  tab.set_storage_full(true)
+  tab.click("Save")
+  tab.click("Undo")
+  expect asks_before_leaving(tab)
+}
+
+test "it doesn't ask when nothing would be lost" {
+  steps: [List<Text>] = [
+    ["Save"],
+    ["Undo"],
+    ["Save", "Intro"],
+    ["Save", "Puzzles", "Release"],
+    ["Sweep", "Gallery", "Pour it again"],
+  ]
+
+  tab = open_with(:begun)
+  for button in each(steps) { tab.click(button) }
+  expect not asks_before_leaving(tab)
 }

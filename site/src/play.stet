@@ -41,6 +41,13 @@ pub live is_swinging = @bench.is_swinging()
 // The handles are put away during a swing, and on the first screen.
 pub live can_aim = @mode != :intro and not @is_swinging
 
+// What the free table will have drawn if it's left alone, even while it's out of sight.
+pub live free_drawing: Drawing? = if @mode == :free {
+  Drawing { swings: @bench.all_swings(), lamp: @lamp }
+} else {
+  @parked.get(:free).map(free => Drawing { swings: free.bench.all_swings(), lamp: free.lamp })
+}
+
 pub fn switch_to(next: Mode) {
   if next == @mode { return }
 

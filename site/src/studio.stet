@@ -1,4 +1,5 @@
 // Free drawing: the swings that are layered on the glass, and the gallery that they're saved in.
+import router
 import storage
 import widgets/toasts
 import ./play
@@ -24,6 +25,16 @@ task save_when_finished {
 
   if @releases_seen != play.free_releases { save() }
   @releases_seen = play.free_releases
+}
+
+live has_unsaved_table =
+  play.free_drawing is some(drawn) and not drawn.swings.is_empty() and not @drawings.has(drawn)
+
+// After a failed save, the gallery shows a drawing that the browser hasn't kept.
+task ask_before_leaving {
+  run while @has_unsaved_table or @saved.has_failed
+
+  await router.ask_before_leaving("Leave without saving your drawing?")
 }
 
 pub fn save() { keep(@current) }

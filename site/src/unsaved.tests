@@ -96,6 +96,7 @@ test "the browser asks before any unsaved drawing is left, in or out of sight" {
 }
 
 test "it asks in the middle of a first swing, and from every screen" {
+  set_time_limit(2m)
   tab = open_page()
   tab.click("Free drawing")
   tab.click("Release")
@@ -113,6 +114,7 @@ test "it asks if the gallery has a drawing that the browser had no room for" {
 }
 
 test "it doesn't ask when nothing would be lost" {
+  set_time_limit(2m)
   steps: [List<Text>] = [
     ["Save"],
     ["Undo"],

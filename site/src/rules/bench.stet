@@ -116,6 +116,13 @@ pub fn Bench.is_swinging(self) -> Bool { not @coming.is_empty() }
 
 pub fn Bench.is_empty(self) -> Bool { @sand.in_funnel == 0 }
 
+// The swings that have been made, and those that are coming.
+pub fn Bench.all_swings(self) -> List<Swing> {
+  claim result == @plan()
+
+  @done + @coming
+}
+
 pub fn Bench.swing_under_way(self) -> Swing? { @coming.first() }
 
 // Where the spout is, or none if the funnel isn't swinging.

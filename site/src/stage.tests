@@ -1,4 +1,4 @@
-import test_tabs { BrowserTab, TestColor, wait }
+import test_tabs { BrowserTab, TestColor, css, open_blank_tab, wait }
 import ./helpers { color, is_bare, open_puzzles, pour, set_aim }
 import ./rules/levels
 
@@ -57,4 +57,17 @@ test "each patch to darken is shaded where it's judged, and its rim turns green 
 
   pour(tab, [120, 270, 220, 0, 0])
   for center in centers { expect is_green(color(tab, center.x - 28.0, center.y)) }
+}
+
+fn open_in_window(width: Int, height: Int, pixel_ratio: F64) -> BrowserTab {
+  tab = open_blank_tab()
+  tab.resize(width, height, pixel_ratio: pixel_ratio)
+  tab.visit("/")
+  tab.click("Free drawing")
+  tab
+}
+
+test "the table isn't stretched in a window that's as wide as a new canvas" {
+  tab = open_in_window(300, 700, 1.0)
+  expect is_bare(tab, 300.0, -220.0) and is_bare(tab, 300.0, 220.0)
 }

@@ -71,3 +71,28 @@ test "the table isn't stretched in a window that's as wide as a new canvas" {
   tab = open_in_window(300, 700, 1.0)
   expect is_bare(tab, 300.0, -220.0) and is_bare(tab, 300.0, 220.0)
 }
+
+// A canvas that doesn't give its size is 300 by 150.
+fn has_screens_pixels(tab: BrowserTab, pixel_ratio: F64) -> Bool {
+  canvas = css(".stage canvas")
+  box = tab.bounding_box(canvas)
+  [("width", "300", box.width), ("height", "150", box.height)].all(((side, default, shown)) => {
+    pixels = (tab.attribute(canvas, side) else default).to_float() else panic("it's a number")
+    (pixels - shown * pixel_ratio).abs() <= 2.0 * pixel_ratio
+  })
+}
+
+test "a canvas has the screen's pixels both ways, whether it's new or has been resized" {
+  set_time_limit(2m)
+  tab = open_blank_glass()
+  for pixel_ratio in [1.0, 1.25, 2.0] {
+    for width in [240, 300, 301, 390, 1280] {
+      tab.resize(width, 700, pixel_ratio: pixel_ratio)
+      wait(1s)
+      expect has_screens_pixels(tab, pixel_ratio)
+      tab.click("Gallery")
+      tab.click("Free drawing")
+      expect has_screens_pixels(tab, pixel_ratio)
+    }
+  }
+}

@@ -50,7 +50,7 @@ fn keep_painted(canvas: HTMLCanvasElement) {
   loop {
     if exposed != @exposure { plate.expose(play.bench.sand, play.lamp) }
     exposed = @exposure
-    if canvas.width != @pixel_width { resize(canvas) }
+    resize(canvas)
     (painted, width) = (@shown, @pixel_width)
     scene.paint(pen, painted, plate)
     await until @shown != painted or exposed != @exposure or @pixel_width != width
@@ -62,9 +62,11 @@ fn measure(canvas: HTMLCanvasElement) {
   @pixel_width = (@page_width * window.device_pixel_ratio).to_int_clamped(1, 2400)
 }
 
+// Setting a side wipes the canvas, even if it's unchanged.
 fn resize(canvas: HTMLCanvasElement) {
-  canvas.width = @pixel_width
-  canvas.height = (F64(@pixel_width) * layout.height / layout.width).round()
+  pixel_height = (F64(@pixel_width) * layout.height / layout.width).round().to_int_clamped()
+  if canvas.width != @pixel_width { canvas.width = @pixel_width }
+  if canvas.height != pixel_height { canvas.height = pixel_height }
 }
 
 pub view Stage() {

@@ -96,3 +96,17 @@ test "a canvas has the screen's pixels both ways, whether it's new or has been r
     }
   }
 }
+
+// The edge of a line, where single grains show.
+fn dust(tab: BrowserTab) -> List<Int> { List.filled_by(20, i => color(tab, F64(i) - 150.0, 5.0).g) }
+
+test "a puzzle shows its own grains after the same swing has been made on the free table" {
+  tab = open_puzzles()
+  pour(tab, [0, 300, 0, 0, 0])
+  own = dust(tab)
+  tab.click("Free drawing")
+  pour(tab, [0, 300, 0, 0, 0])
+  expect dust(tab) != own
+  tab.click("Puzzles")
+  expect dust(tab) == own
+}

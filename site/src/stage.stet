@@ -5,19 +5,14 @@ import ./paint/light_table { Plate }
 import ./paint/scene { Scene }
 import ./play
 import ./quest
-import ./rules/bench { Swing }
+import ./rules/bench { Stamp }
 import ./rules/lamp { Lamp }
 import ./rules/layout
 
-// These decide what the glass looks like, and are much quicker to compare than the sand is.
-data Exposure { done: List<Swing>, under_way: Swing?, poured: Int, lamp: Lamp }
+// These decide what the glass looks like.
+data Exposure { sand: Stamp, lamp: Lamp }
 
-live exposure = Exposure {
-  done: play.bench.done,
-  under_way: play.bench.swing_under_way(),
-  poured: play.bench.sand.total - play.bench.sand.in_funnel,
-  lamp: play.lamp,
-}
+live exposure = Exposure { sand: play.bench.stamp(), lamp: play.lamp }
 
 live grip = hand.held else hand.hovered
 

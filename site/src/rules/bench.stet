@@ -75,6 +75,21 @@ pub proof fn swings_decide_the_sand(a: Bench, b: Bench) {
   sand.is_known_by_its_places(a.sand, b.sand)
 }
 
+// This stands for a bench's sand, and is much quicker to compare.
+pub type Stamp { done: List<Swing>, under_way: Swing?, poured: Int }
+
+pub fn Bench.stamp(self) -> Stamp {
+  Stamp { done: @done, under_way: @coming.first(), poured: @sand.total - @sand.in_funnel }
+}
+
+pub proof fn stamp_decides_the_sand(a: Bench, b: Bench) {
+  require a.stamp() == b.stamp()
+
+  claim a.sand == b.sand
+
+  sand.is_known_by_its_places(a.sand, b.sand)
+}
+
 // What will be left in the funnel after the swings that are coming.
 spec fn spare_grains(bench: Bench) -> Int {
   bench.sand.in_funnel - grains_a_tick * (bench.coming.sum(ticks_of) - bench.tick)

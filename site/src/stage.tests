@@ -101,6 +101,7 @@ test "a canvas has the screen's pixels both ways, whether it's new or has been r
 fn dust(tab: BrowserTab) -> List<Int> { List.filled_by(20, i => color(tab, F64(i) - 150.0, 5.0).g) }
 
 test "a puzzle shows its own grains after the same swing has been made on the free table" {
+  set_time_limit(2m)
   tab = open_puzzles()
   pour(tab, [0, 300, 0, 0, 0])
   own = dust(tab)

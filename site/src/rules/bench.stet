@@ -76,10 +76,10 @@ pub proof fn swings_decide_the_sand(a: Bench, b: Bench) {
 }
 
 // This stands for a bench's sand, and is much quicker to compare.
-pub type Stamp { done: List<Swing>, under_way: Swing?, poured: Int }
+pub type Stamp { done: List<Swing>, under_way: Swing?, total: Int, in_funnel: Int }
 
 pub fn Bench.stamp(self) -> Stamp {
-  Stamp { done: @done, under_way: @coming.first(), poured: @sand.total - @sand.in_funnel }
+  Stamp { done: @done, under_way: @coming.first(), total: @sand.total, in_funnel: @sand.in_funnel }
 }
 
 pub proof fn stamp_decides_the_sand(a: Bench, b: Bench) {

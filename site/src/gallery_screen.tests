@@ -180,3 +180,13 @@ test "a saved drawing isn't called unsaved because it's only half poured" {
 
   expect not tab.is_visible("Put it back")
 }
+
+test "a deleted drawing that's kept after all goes back to its own place" {
+  tab = with_saved(across)
+  pour(tab, down)
+  tab.click("Save")
+  before = captions(tab)
+  tab.click(css("li:last-child [aria-label='Delete']"))
+  tab.click("Keep it")
+  expect captions(tab) == before
+}

@@ -37,15 +37,19 @@ task ask_before_leaving {
   await router.ask_before_leaving("Leave without saving your drawing?")
 }
 
-pub fn save() { keep(@current) }
-
-fn keep(drawing: Drawing) { @saved.change(it => it.keep(drawing)) }
+pub fn save() {
+  drawing = @current
+  @saved.change(it => it.keep(drawing))
+}
 
 pub action delete(drawing: Drawing) {
   overlap if running
 
+  older = @drawings.reversed().find(drawing) else return
   @saved.change(it => it.remove(drawing))
-  if await toasts.show_with_button("The drawing was deleted.", "Keep it") { keep(drawing) }
+  if await toasts.show_with_button("The drawing was deleted.", "Keep it") {
+    @saved.change(it => it.put_back(drawing, older))
+  }
 }
 
 pub fn sweep() {

@@ -23,3 +23,18 @@ pub fn Gallery.remove(edit self, drawing: Drawing) {
 
   @drawings.retain(other => other != drawing)
 }
+
+// Takes back the deletion of a drawing that had this many older ones.
+pub fn Gallery.put_back(edit self, drawing: Drawing, older: Size) { @keep(drawing) }
+
+// Putting a drawing back leaves the gallery as if it had never been deleted, even if others have
+// been saved since.
+pub fn is_put_back(newer: [Drawing], drawing: Drawing, older: [Drawing]) -> Bool {
+  require not newer.has(drawing) and not older.has(drawing)
+
+  claim result
+
+  var gallery = Gallery { drawings: newer + older }
+  gallery.put_back(drawing, older.size)
+  gallery.drawings == newer + [drawing] + older
+}

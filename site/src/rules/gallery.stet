@@ -25,7 +25,14 @@ pub fn Gallery.remove(edit self, drawing: Drawing) {
 }
 
 // Takes back the deletion of a drawing that had this many older ones.
-pub fn Gallery.put_back(edit self, drawing: Drawing, older: Size) { @keep(drawing) }
+pub fn Gallery.put_back(edit self, drawing: Drawing, older: Size) {
+  claim @drawings.has(drawing)
+  claim every other in old @drawings { @drawings.has(other) }
+  claim if (old @drawings).has(drawing) { identical(self, old self) }
+
+  // Older ones may have been deleted since.
+  if not @drawings.has(drawing) { @drawings.insert(max(@drawings.size - older, 0), drawing) }
+}
 
 // Putting a drawing back leaves the gallery as if it had never been deleted, even if others have
 // been saved since.

@@ -88,3 +88,14 @@ test "a second finger is ignored, and an interrupted touch releases nothing" {
   tab.cancel_touch()
   expect tab.is_visible("Release") and aim_of(tab) == start
 }
+
+test "a strong flick from the sliders isn't weakened by touching its arrow" {
+  tab = open_table()
+  set_aim(tab, [0, -200, -100, 500, 500])
+
+  // The arrow is 44 + 707 / 4 long, and it's moved away and back.
+  hold(tab, (-44.0, 56.0), (0.0, 0.0))
+  point(tab, -44.0, 56.0)
+  tab.pointer_up()
+  expect is_aimed_near(tab, [0, -200, -100, 500, 500])
+}

@@ -23,8 +23,7 @@ test "the funnel comes to the pointer, unless it's picked up by its body" {
   expect dragged(Vector { y: -60.0 }, to) == Release { knot: 120, pull_x: 150, pull_y: 120 }
 }
 
-test "a handle that's picked up and not moved changes nothing" (release: Release) {
-  start = release.flicked(release.flick() * 0.99)
+test "a handle that's picked up and not moved changes nothing" (start: Release) {
   pointer = layout.arrow_handle(start)
   for grip in [Grip.knot, Grip.mark, Grip.arrow] {
     expect Hold(grip, pointer, start, Vector {}).aim_at(pointer).pull() == start.pull()

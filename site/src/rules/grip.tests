@@ -26,10 +26,7 @@ test "the funnel comes to the pointer, unless it's picked up by its body" {
 test "a handle that's picked up and not moved changes nothing" (start: Release) {
   pointer = layout.arrow_handle(start)
   for grip in [Grip.knot, Grip.mark, Grip.arrow] {
-    expect Hold(grip, pointer, start, Vector {}).aim_at(pointer).pull() == start.pull()
-    expect Hold(grip, pointer, start, Vector {}).aim_at(pointer).knot == start.knot
-    expect Hold(grip, pointer, start, Vector {}).aim_at(pointer).flick().distance_to(start.flick())
-      < 1.5
+    expect Hold(grip, pointer, start, Vector {}).aim_at(pointer) == start
   }
 }
 

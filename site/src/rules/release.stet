@@ -43,9 +43,11 @@ pub fn Release.pulled_to(self, place: Vector) -> Release {
   }
 }
 
-// A flick that's too strong is weakened, and keeps its direction.
+// A flick that's too strong is weakened, and keeps its direction. The sliders can set a slanting
+// one that's stronger than `max_flick`, and changing that one may leave it as strong.
 pub fn Release.flicked(self, flick: Vector) -> Release {
-  allowed = flick.with_length(min(flick.length(), F64(max_flick)))
+  strongest = max(F64(max_flick), @flick().length())
+  allowed = flick.with_length(min(flick.length(), strongest))
   Release {
     ..self,
     flick_x: allowed.x.round().to_int_clamped(-max_flick, max_flick),

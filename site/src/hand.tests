@@ -1,7 +1,7 @@
 import test_tabs { BrowserTab, css, wait }
 import ./helpers {
-  aim_of, drag, hold, is_aimed_near, is_bare, is_sandy, open_puzzles, pixel_of, point, set_aim,
-  tally,
+  aim_of, drag, hold, is_aimed_near, is_bare, is_sandy, open_puzzles, pixel_of, point, pour,
+  set_aim, tally,
 }
 
 with test_tabs
@@ -98,4 +98,25 @@ test "a strong flick from the sliders isn't weakened by touching its arrow" {
   point(tab, -44.0, 56.0)
   tab.pointer_up()
   expect is_aimed_near(tab, [0, -200, -100, 500, 500])
+}
+
+test "a drag that began in a puzzle doesn't pour on a drawing that's put back meanwhile" {
+  tab = open_puzzles()
+  tab.click("Free drawing")
+  pour(tab, start)
+  tab.click("Sweep")
+  tab.click("Puzzles")
+  hold(tab, (100.0, 0.0), (200.0, 100.0))
+  tab.press_in("Put it back", "enter")
+  tab.pointer_up()
+  wait(1s)
+  expect tally(tab) == [400_000, 200_000, 0]
+}
+
+test "the Release button takes the funnel out of a hand that's holding it" {
+  tab = open_table()
+  hold(tab, (100.0, 0.0), (200.0, 100.0))
+  tab.press_in("Release", "enter")
+  wait(1s)
+  expect tab.count(css("canvas.held")) == 0 and aim_of(tab) == start
 }

@@ -1,6 +1,6 @@
 // The pointer on the table: taking hold of something, moving it and letting go.
 import extra/gestures
-import ./play
+import ./play { Mode }
 import ./rules/grip { Grip, Hold, grip_at }
 import ./rules/layout
 import ./rules/release { flick_for_speed }
@@ -12,7 +12,7 @@ const reach = 22.0
 // A hand moves much faster than it means to, so the funnel takes only some of its speed.
 const share_of_speed = 0.6
 
-data Drag { pointer: Int, hold: Hold, has_moved: Bool = false }
+data Drag { pointer: Int, mode: Mode, hold: Hold, has_moved: Bool = false }
 
 var drag: Drag? = none
 var pointers = gestures.Pointers.new()
@@ -22,6 +22,9 @@ var flick = gestures.Flick.new()
 pub var hovered = Grip.funnel
 
 pub live held = @drag?.hold.grip
+
+// A drag stays with the table that it began on, and nothing is held while the funnel swings.
+tested claim if @drag is some(current) { current.mode == play.mode and not play.is_swinging }
 
 // A key or a button that's let go in another window is never reported.
 task drop_on_blur {
@@ -42,7 +45,7 @@ pub fn press(event: PointerEvent) {
   if play.mode == :intro { play.switch_to(:free) }
 
   hold = Hold(taken, place_of(event), play.aim, play.funnel)
-  @drag = Drag { pointer: event.id, hold }
+  @drag = Drag { pointer: event.id, mode: play.mode, hold }
   @pointers = gestures.Pointers.new()
   @pointers.press(event)
   @flick = gestures.Flick.new()

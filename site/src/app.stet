@@ -3,7 +3,6 @@ import widgets/toasts
 import widgets/tooltips
 import ./controls { AimSliders, KnotControl, SwingButtons, Tally }
 import ./gallery_screen { GalleryScreen }
-import ./hand
 import ./intro { Intro }
 import ./keys
 import ./play { Mode }
@@ -18,11 +17,6 @@ task arrive {
   sharing.open_linked_drawing()
 }
 
-fn switch_to(mode: Mode) {
-  hand.cancel()
-  play.switch_to(mode)
-}
-
 view Page() {
   <div class="dark room" on.keydown={keys.press(event)}>
     <header>
@@ -32,7 +26,7 @@ view Page() {
         aria-label="Modes"
         items={Mode.all}
         selected={play.mode}
-        on.select={switch_to(value)}
+        on.select={play.switch_to(value)}
       >
         view label(mode) { {mode.label} }
       </tabs.Tabs>

@@ -1,4 +1,5 @@
 // What's on the table, and the passing of time.
+import ./hand
 import ./rules/bench { Bench, measure }
 import ./rules/drawing { Drawing }
 import ./rules/lamp { Lamp }
@@ -51,6 +52,7 @@ pub live free_drawing: Drawing? = if @mode == :free {
 pub fn switch_to(next: Mode) {
   if next == @mode { return }
 
+  hand.cancel()
   station = @parked.swap_remove(next) else new_station(next)
   @parked[@mode] = Station { bench: @bench, aim: @aim, lamp: @lamp }
   @mode = next
@@ -93,6 +95,7 @@ pub fn let_go() {
 }
 
 pub fn let_go_or_skip() {
+  hand.cancel()
   if @is_swinging { skip() } else { let_go() }
 }
 

@@ -49,3 +49,10 @@ test "saved text of the right shape is refused if it breaks a limit" {
     expect tab.is_visible("No drawings yet") != is_sound
   }
 }
+
+test "a gallery that has a lamp from a later version doesn't vanish without a word" {
+  tab = open_page()
+  tab.store(:local, "gallery", `{"drawings":[{"swings":[],"lamp":"neon"}]}`)
+  tab.reload()
+  expect tab.has_text(css("body"), "drawings that this browser had saved couldn't be read")
+}

@@ -1,4 +1,4 @@
-import test_tabs { css, wait }
+import test_tabs { BrowserTab, css, wait }
 import ./helpers { open_page, pour }
 
 with test_tabs
@@ -55,4 +55,32 @@ test "a gallery that has a lamp from a later version doesn't vanish without a wo
   tab.store(:local, "gallery", `{"drawings":[{"swings":[],"lamp":"neon"}]}`)
   tab.reload()
   expect tab.has_text(css("body"), "drawings that this browser had saved couldn't be read")
+}
+
+test "whatever the page saves is reported if it can't be read, and its text is kept" {
+  set_time_limit(2m)
+  tab = open_page()
+  solve_and_save(tab, 300)
+  tab.reload()
+  expect not tab.has_text(css("body"), "couldn't be read")
+
+  keys = tab.stored_keys(:local)
+  expect keys.size >= 2
+  for i, key in keys {
+    damaged = (tab.stored(:local, key) else "").first_bytes(9)
+    tab.store(:local, key, damaged)
+    tab.reload()
+    expect tab.has_text(css("body"), "couldn't be read")
+    solve_and_save(tab, 100 + i)
+    expect tab.stored(:local, "{key}.unread") == damaged
+  }
+}
+
+fn solve_and_save(tab: BrowserTab, pull: Int) {
+  tab.click("Puzzles")
+  tab.click(css(".picker button:first-child"))
+  pour(tab, [0, 270, -130, 0, 0])
+  tab.click("Free drawing")
+  pour(tab, [0, pull, 0, 0, 0])
+  tab.click("Save")
 }

@@ -1,5 +1,6 @@
 // The puzzle that's being played, and the record of those that have been solved.
 import storage
+import widgets/toasts
 import ./play
 import ./rules/levels { Number }
 import ./rules/patch { Reading, read_all }
@@ -51,4 +52,10 @@ task note_solution {
 
   (solved, hints_taken) = (@number, @hints)
   @saved.change(it => it.record(solved, hints_taken))
+}
+
+task report_unreadable {
+  run while @saved.is_unreadable
+
+  toasts.show("The record of the puzzles that you've solved couldn't be read.", kind: :warning)
 }

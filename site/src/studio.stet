@@ -27,6 +27,12 @@ task save_when_finished {
   @releases_seen = play.free_releases
 }
 
+task report_unreadable {
+  run while @saved.is_unreadable
+
+  toasts.show("The drawings that this browser had saved couldn't be read.", kind: :warning)
+}
+
 live has_unsaved_table =
   play.free_drawing is some(drawn) and not drawn.swings.is_empty() and not @drawings.has(drawn)
 

@@ -166,6 +166,11 @@ pub fn Bench.let_go(edit self, release: Release, keeps_sand: Bool) {
     @sand.in_funnel == @sand.total and @plan() == [Swing { release }]
   }
 
+  // The new swing is the only one to come, and it's a whole one unless the sand runs out first.
+  claim @tick == 0 and @coming.size == 1
+  claim grains_a_tick * @coming[0].ticks == min(measure, @sand.in_funnel)
+  claim if keeps_sand and not old @is_empty() and not old @is_swinging() { @done == old @done }
+
   @stop()
   if not keeps_sand or @is_empty() { @sweep() }
   @add(Swing { release })
@@ -262,13 +267,13 @@ pub fn Bench.undo(edit self) {
 }
 
 // Undo puts every grain back where it was before the swing, however far the swing has gone.
-pub fn is_undone(before: Bench, swing: Swing, ticks: Size) -> Bool {
+pub fn is_undone(before: Bench, release: Release, ticks: Size) -> Bool {
   require not before.is_swinging() and not before.is_empty()
 
   claim result
 
   var bench = copy before
-  bench.add(swing)
+  bench.let_go(release, keeps_sand: true)
   bench.advance(ticks)
   bench.undo()
   proof swings_decide_the_sand(bench, before)

@@ -104,5 +104,5 @@ test "undo keeps the earlier swings in order, and drops those that were still to
   bench.advance(55)
   bench.undo()
   expect bench.done == swings[..2] and bench.sand.in_funnel == 195_000 and not bench.is_swinging()
-  expect is_undone(bench, Swing { release: pretzel }, 2000)
+  expect is_undone(bench, pretzel, 2000)
 }

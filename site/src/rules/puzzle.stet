@@ -74,6 +74,9 @@ pub type Verdict = untried | pouring | caught | missed(pale: Int, spoiled: Int) 
 pub fn Puzzle.judge(self, bench: Bench) -> Verdict {
   claim (result == :solved) == (bench.sand.in_funnel == 0 and are_all_met(@patches, bench.sand))
   claim (result is :missed(_, _)) == (bench.sand.in_funnel == 0 and result != :solved)
+  claim (result == :pouring) == bench.is_swinging()
+  claim (result == :untried)
+    == (not bench.is_swinging() and bench.sand.in_funnel == bench.sand.total)
   claim if result is :missed(pale, spoiled) {
     pale == @patches.count(patch => is_too_pale(patch, bench.sand))
       and spoiled == @patches.count(patch => is_spoiled(patch, bench.sand))

@@ -41,6 +41,8 @@ fn fault_of(number: Number, idle: [Sand]) -> Text? {
   patches = made.patches
   dark = patches.count(patch => patch.goal == :darken)
   if dark < min(level.dark, 3) { return "has only {dark} to darken" }
+  clear = patches.size - dark
+  if clear < level.clear { return "has only {clear} to keep clear" }
   if not patches.all(is_on_glass) { return "has a patch over the edge" }
   for i, patch in patches {
     if patches[..i].any(other => do_touch(patch, other)) { return "has patches that touch" }

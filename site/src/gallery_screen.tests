@@ -1,6 +1,6 @@
 import json
 import test_tabs { BrowserTab, css, role, wait }
-import ./helpers { aim_of, is_sandy, open_page, pour, tally }
+import ./helpers { aim_of, captions, is_sandy, open_page, pour, tally }
 import ./rules/bench { Swing }
 import ./rules/gallery { Gallery }
 import ./rules/release { Release }
@@ -16,12 +16,6 @@ fn with_saved(aim: [Int]) -> BrowserTab {
   pour(tab, aim)
   tab.click("Save")
   tab
-}
-
-fn captions(tab: BrowserTab) -> List<Text> {
-  tab.click("Gallery")
-  wait(1s)
-  tab.texts(css(".caption small"))
 }
 
 // The green of a drawing's picture, at a share of its width and height.

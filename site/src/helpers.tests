@@ -75,3 +75,27 @@ pub fn tally(tab: BrowserTab) -> List<Int> {
   tab.texts(css(".tally dd"))
     .map(text => text.replace(",", "").to_int() else panic("it's a number"))
 }
+
+pub fn captions(tab: BrowserTab) -> List<Text> {
+  tab.click("Gallery")
+  wait(1s)
+  tab.texts(css(".caption small"))
+}
+
+// Opens one of the first twelve puzzles, whether or not it's solved.
+pub fn open_puzzle(tab: BrowserTab, number: Int) {
+  tab.click("Puzzles")
+  tab.click(css(".picker button:nth-child({number})"))
+}
+
+// The labels of the puzzles that are marked as solved.
+pub fn solved(tab: BrowserTab) -> List<Text> {
+  tab.click("Puzzles")
+  wait(1s)
+  tab.texts(css(".picker :is(.helped, .unaided)"))
+    .map(number => tab.name_of(css(".picker button:nth-child({number})")))
+}
+
+pub fn says_save_failed(tab: BrowserTab) -> Bool {
+  tab.has_text(css("body"), "couldn't be saved")
+}

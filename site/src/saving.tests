@@ -1,6 +1,9 @@
 // A save that fails is made good by the next, and takes nothing from another tab.
-import test_tabs
+import random
+import test_tabs { BrowserTab, css, wait }
 import ./helpers { captions, open_page, open_puzzle, pour, says_save_failed, solved }
+import ./rules/lamp { Lamp }
+import ./rules/levels
 
 with test_tabs
 
@@ -45,5 +48,89 @@ test "a solution that there was no room for is saved with the next, beside anoth
   for tab in [open_page(), first, second] {
     expect solved(tab) == ["Puzzle 1, solved", "Puzzle 2, solved", "Puzzle 8, solved"]
     expect not says_save_failed(tab)
+  }
+}
+
+// The drawings below are one short swing, and are told apart by their lamps.
+fn open_with_swing() -> BrowserTab {
+  tab = open_page("/?drawing=amber_0.300.0.0.0.1")
+  wait(1s)
+  tab
+}
+
+fn lamps_shown(tab: BrowserTab) -> List<Text> {
+  tab.click("Gallery")
+  List.filled_by(tab.count(css(".gallery li")), i => {
+    style = tab.attribute(css(".gallery li:nth-child({i + 1})"), "style") else ""
+    Lamp.all.first_where(lamp => style.contains(lamp.glow))?.name else panic("it has a lamp")
+  })
+}
+
+// A wish is whether a tab wants a drawing in the gallery.
+fn granted(wishes: Map<Text, Bool>, stored: [Text]) -> List<Text> {
+  Lamp.all.map(lamp => Text(lamp.name)).filter(name => wishes.get(name) else stored.has(name))
+}
+
+test "two tabs that save and delete as room comes and goes lose nothing, and bring nothing back" {
+  set_time_limit(5m)
+  var rng = random.new(each(1, 2, 3))
+  tabs = [open_with_swing(), open_with_swing()]
+  onlooker = open_page()
+  var stored = List<Text>(), wishes = List.filled(2, Map<Text, Bool>())
+  for _ in 0..24 {
+    (who, lamp, is_full) = (rng.below(2), Lamp.all[rng.below(3)], rng.below(2) == 0)
+    tab = tabs[who]
+    tab.set_storage_full(is_full)
+    is_wanted = if lamps_shown(tab).has(lamp.name) {
+      tab.click(css("li[style*='{lamp.glow}'] [aria-label='Delete']"))
+      is_kept = rng.below(3) == 0
+      if is_kept { tab.click("Keep it") }
+      is_kept
+    } else {
+      tab.click("Free drawing")
+      tab.click(lamp.label)
+      tab.click("Save")
+      true
+    }
+
+    // This outlasts the offer to keep a drawing.
+    wait(11s)
+    wishes[who][lamp.name] = is_wanted
+    if not is_full { expect not says_save_failed(tab) }
+    if not says_save_failed(tab) { stored = granted(wishes[who], stored) }
+
+    // A wish that has come true is over, whichever tab it was that saved.
+    for edit left in wishes { left.retain((name, wanted) => wanted != stored.has(name)) }
+
+    in_order = lamps_shown(onlooker)
+    expect in_order.sorted() == stored.sorted()
+    for i, other in tabs {
+      shown = lamps_shown(other)
+      expect shown.sorted() == granted(wishes[i], stored).sorted()
+      if wishes[i].is_empty() { expect shown == in_order }
+    }
+  }
+}
+
+test "two tabs that solve puzzles as room comes and goes lose none of them" {
+  set_time_limit(5m)
+  var rng = random.new(each(1, 2))
+  tabs = [open_page(), open_page()]
+  onlooker = open_page()
+  var stored = List<Int>(), unsaved = List.filled(2, List<Int>())
+  for number in 1..=8 {
+    (who, is_full) = (rng.below(2), rng.below(2) == 0)
+    tabs[who].set_storage_full(is_full)
+    open_puzzle(tabs[who], number)
+    aim = levels.level(number).release
+    pour(tabs[who], [aim.knot, aim.pull_x, aim.pull_y, aim.flick_x, aim.flick_y])
+    unsaved[who].push(number)
+    if not is_full { stored.append(replace(edit unsaved[who], [])) }
+
+    expect solved(onlooker) == stored.sorted().map(n => "Puzzle {n}, solved")
+    for i, tab in tabs {
+      expect solved(tab) == (stored + unsaved[i]).sorted().map(n => "Puzzle {n}, solved")
+      expect says_save_failed(tab) == not unsaved[i].is_empty()
+    }
   }
 }

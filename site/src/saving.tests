@@ -66,6 +66,31 @@ fn lamps_shown(tab: BrowserTab) -> List<Text> {
   })
 }
 
+test "a save takes in what a frozen tab has missed" {
+  tab = open_with_swing()
+  tab.click("Save")
+  with_amber = tab.stored(:local, "gallery") else ""
+  tab.click("Jade")
+  tab.click("Save")
+  tab.store(:local, "gallery", with_amber.replace("amber", "rose"), is_heard: false)
+  tab.click("Moon")
+  tab.click("Save")
+  expect lamps_shown(open_page()) == ["moon", "rose"]
+}
+
+test "a drawing that failed here, and that another tab has saved and deleted, stays deleted" {
+  (first, second) = (open_with_swing(), open_with_swing())
+  first.set_storage_full(true)
+  first.click("Save")
+  first.set_storage_full(false)
+  second.click("Save")
+  second.click("Gallery")
+  second.click("Delete")
+  first.click("Jade")
+  first.click("Save")
+  expect lamps_shown(second) == ["jade"]
+}
+
 // A wish is whether a tab wants a drawing in the gallery.
 fn granted(wishes: Map<Text, Bool>, stored: [Text]) -> List<Text> {
   Lamp.all.map(lamp => Text(lamp.name)).filter(name => wishes.get(name) else stored.has(name))
@@ -81,27 +106,26 @@ test "two tabs that save and delete as room comes and goes lose nothing, and bri
     (who, lamp, is_full) = (rng.below(2), Lamp.all[rng.below(3)], rng.below(2) == 0)
     tab = tabs[who]
     tab.set_storage_full(is_full)
-    is_wanted = if lamps_shown(tab).has(lamp.name) {
-      tab.click(css("li[style*='{lamp.glow}'] [aria-label='Delete']"))
-      is_kept = rng.below(3) == 0
-      if is_kept { tab.click("Keep it") }
-      is_kept
-    } else {
-      tab.click("Free drawing")
-      tab.click(lamp.label)
-      tab.click("Save")
-      true
+    is_shown = lamps_shown(tab).has(lamp.name)
+    saves: List<Bool> = if is_shown and rng.below(3) == 0 { [false, true] } else { [not is_shown] }
+    for is_wanted in saves {
+      if not is_wanted {
+        tab.click(css("li[style*='{lamp.glow}'] [aria-label='Delete']"))
+      } else if is_shown {
+        tab.click("Keep it")
+      } else {
+        for button in ["Free drawing", lamp.label, "Save"] { tab.click(button) }
+      }
+
+      wishes[who][lamp.name] = is_wanted
+      if not is_full { expect not says_save_failed(tab) }
+      if not says_save_failed(tab) { stored = granted(wishes[who], stored) }
+
+      // A wish that has come true is over, whichever tab it was that saved.
+      for edit left in wishes { left.retain((name, wanted) => wanted != stored.has(name)) }
     }
 
-    // This outlasts the offer to keep a drawing.
-    wait(11s)
-    wishes[who][lamp.name] = is_wanted
-    if not is_full { expect not says_save_failed(tab) }
-    if not says_save_failed(tab) { stored = granted(wishes[who], stored) }
-
-    // A wish that has come true is over, whichever tab it was that saved.
-    for edit left in wishes { left.retain((name, wanted) => wanted != stored.has(name)) }
-
+    if tab.is_visible("Keep it") { wait(11s) }
     in_order = lamps_shown(onlooker)
     expect in_order.sorted() == stored.sorted()
     for i, other in tabs {

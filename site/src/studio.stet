@@ -3,11 +3,19 @@ import router
 import storage
 import widgets/toasts
 import ./play
+import ./rules/backlog { Backlog, Change }
 import ./rules/drawing { Drawing }
 import ./rules/gallery { Gallery }
 
+var backlog = Backlog()
+
+// A slot whose save has failed stops following other tabs. So `stored` is only ever read, and
+// `saved` only ever set.
+live stored = storage.slot("gallery", Gallery {}, on.outside_change: drop_done())
 live saved = storage.slot("gallery", Gallery {})
-pub live drawings = @saved.value.drawings
+
+live shown = @backlog.applied_to(@stored.value)
+pub live drawings = @shown.drawings
 
 // A swing that's under way isn't part of the drawing until it ends.
 live current = Drawing { swings: play.bench.done, lamp: play.lamp }
@@ -28,7 +36,7 @@ task save_when_finished {
 }
 
 task report_unreadable {
-  run while @saved.is_unreadable
+  run while @stored.is_unreadable
 
   toasts.show("The drawings that this browser had saved couldn't be read.", kind: :warning)
 }
@@ -43,18 +51,26 @@ task ask_before_leaving {
   await router.ask_before_leaving("Leave without saving your drawing?")
 }
 
-pub fn save() {
-  drawing = @current
-  @saved.change(it => it.keep(drawing))
+// Stores this change, and any that failed before it, in the newest gallery.
+fn change_gallery(drawing: Drawing, change: Change) {
+  @stored.read_again()
+  @backlog.add(drawing, change)
+  @saved.set(@shown)
+  @stored.read_again()
+  drop_done()
 }
+
+fn drop_done() { @backlog.drop_done(@stored.value) }
+
+pub fn save() { change_gallery(@current, :keep) }
 
 pub action delete(drawing: Drawing) {
   overlap if running
 
   older = @drawings.reversed().find(drawing) else return
-  @saved.change(it => it.remove(drawing))
+  change_gallery(drawing, :remove)
   if await toasts.show_with_button("The drawing was deleted.", "Keep it") {
-    @saved.change(it => it.put_back(drawing, older))
+    change_gallery(drawing, :put_back(older))
   }
 }
 

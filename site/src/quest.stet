@@ -7,8 +7,11 @@ import ./rules/patch { Reading, read_all }
 import ./rules/progress { Hint, Hints, Progress, with_hints }
 import ./rules/puzzle { Verdict }
 
+// A slot whose save has failed holds on to the change, but stops following other tabs. So `stored`
+// is only ever read, and `saved` only ever set.
+live stored = storage.slot("progress", Progress {})
 live saved = storage.slot("progress", Progress {})
-pub live record = @saved.value
+pub live record = @stored.value.merged(@saved.value)
 
 pub var number: Number = @record.first_unsolved()
 var hints: Hints = 0
@@ -47,11 +50,19 @@ pub fn take_hint() {
   play.set_aim(with_hints(play.aim, @puzzle.solution, @hints))
 }
 
+// Stores this change, and any that failed before it, with all that other tabs have stored.
+fn change_record(make_change: pure fn(edit Progress)) {
+  @stored.read_again()
+  var changed = copy @record
+  make_change(edit changed)
+  @saved.set(changed)
+}
+
 task note_solution {
   run while @verdict == :solved
 
   (solved, hints_taken) = (@number, @hints)
-  @saved.change(it => it.record(solved, hints_taken))
+  change_record(it => it.record(solved, hints_taken))
 }
 
 task report_unreadable {

@@ -49,6 +49,23 @@ pub fn Progress.record(edit self, number: Number, hints: Hints) {
   @best[number] = min(hints, @best.get(number) else hints)
 }
 
+// Everything that either of two tabs knows.
+pub fn Progress.merged(self, other: Progress) -> Progress {
+  claim every number: Int {
+    result.best.get(number) == better_of(@best.get(number), other.best.get(number))
+  }
+
+  var both = copy self
+  for number, hints in other.best { both.best[number] = min(hints, both.best.get(number) else hints) }
+  both
+}
+
+spec fn better_of(a: Hints?, b: Hints?) -> Hints? {
+  first = a else return b
+  second = b else return a
+  if first <= second { a } else { b }
+}
+
 pub fn Progress.standing(self, number: Number) -> Standing {
   claim (result == :unsolved) == (not @best.has(number))
   claim (result == :unaided) == (@best.get(number) == 0)

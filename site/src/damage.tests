@@ -1,4 +1,5 @@
 // A stored drawing or puzzle record that can't be read costs nothing but itself.
+import random
 import test_tabs { BrowserTab, css, open_blank_tab }
 import ./helpers { captions, open_puzzle, pour, solved }
 
@@ -55,4 +56,49 @@ test "a bad record costs only its own puzzle" {
   tab.reload()
   expect solved(tab) == ["Puzzle 1, solved", "Puzzle 2, solved", "Puzzle 3, solved with hints"]
   expect tab.count(css(".toast")) == 0 and tab.stored(:local, "progress.unread") == progress
+}
+
+// Puts each of `bad` at a drawn place among `sound`, which keep their order.
+fn scattered(bad: [Text], sound: [Text], seed: Int) -> List<Text> {
+  var rng = random.new(seed), entries: List<Text> = sound
+  for entry in bad { entries.insert(rng.below(entries.size + 1), entry) }
+  entries
+}
+
+const junk: List<Text> = ["null", "7", `"\ud800"`, "[]", `{}`, "1e999"]
+
+test "whatever is wrong with other drawings, the sound ones show, and none is lost" {
+  set_time_limit(2m)
+  whole = drawing_text("rose", 5, 2000)
+  bad = junk + [
+    drawing_text("neon", 5, 9),
+    drawing_text("neon", 5, 9),
+    drawing_text("rose", 381, 9),
+    drawing_text("rose", 5, 0),
+    whole.replace(`"lamp"`, `"lamp":"jade","lamp"`),
+    whole.replace(`"swings":[`, `"swings":[` + `{"release":{}},`.repeat(3)),
+    "[".repeat(500) + "]".repeat(500),
+  ]
+
+  sound = [3, 2, 1].map(ticks => drawing_text("rose", 5, ticks))
+  tab = open_with("gallery", list_text("drawings", scattered(bad, sound, each(1, 2, 3))))
+  before = [3, 2, 1].map(n => "Drawing {n}: 1 swing, {n}00 grains")
+  expect cards(tab) == before
+  tab.click(css("li:nth-child(2) [aria-label='Delete']"))
+  tab.click("Keep it")
+  expect cards(tab) == before
+
+  for _ in sound { tab.click(css("li:first-child [aria-label='Delete']")) }
+  tab.reload()
+  expect cards(tab).is_empty()
+  expect tab.texts(css(".unreadable")) == ["{bad.size} drawings can't be read."]
+  expect bad.all(entry => (tab.stored(:local, "gallery") else "").contains(entry))
+}
+
+test "whatever is wrong with other records, the sound ones stand" {
+  set_time_limit(2m)
+  bad = junk + ["[2,4]", "[2,-1]", "[2]", "[2,0,0]", `["2",0]`, "[2,0.5]", "[1,9]", "[1,3]"]
+  tab = open_with("progress", list_text("best", scattered(bad, ["[1,0]", "[3,2]"], each(1, 2, 3))))
+  expect tab.has_text(css(".toast"), "couldn't be read")
+  expect solved(tab) == ["Puzzle 1, solved", "Puzzle 3, solved with hints"]
 }

@@ -54,7 +54,8 @@ test "a gallery that has a lamp from a later version doesn't vanish without a wo
   tab = open_page()
   tab.store(:local, "gallery", `{"drawings":[{"swings":[],"lamp":"neon"}]}`)
   tab.reload()
-  expect tab.has_text(css("body"), "drawings that this browser had saved couldn't be read")
+  tab.click("Gallery")
+  expect tab.is_visible("1 drawing can't be read.")
 }
 
 test "whatever the page saves is reported if it can't be read, and its text is kept" {

@@ -35,6 +35,8 @@ canvas {
   small { display: block }
 }
 
+.unreadable { margin: 0 0 1.5rem }
+
 .more { display: flex; margin: 2rem auto 0 }
 
 .nothing {

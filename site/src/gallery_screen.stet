@@ -14,6 +14,11 @@ pub view GalleryScreen() {
   var most_shown = page_size
 
   <div class="gallery" tabindex="-1">
+    if studio.unreadable_count > 0 {
+      <p class="unreadable muted">
+        "{studio.unreadable_count.with_noun("drawing", "drawings")} can't be read."
+      </p>
+    }
     if studio.drawings.is_empty() {
       <div class="nothing">
         <h2>"No drawings yet"</h2>

@@ -96,6 +96,4 @@ pub fn solved(tab: BrowserTab) -> List<Text> {
     .map(number => tab.name_of(css(".picker button:nth-child({number})")))
 }
 
-pub fn says_save_failed(tab: BrowserTab) -> Bool {
-  tab.has_text(css("body"), "couldn't be saved")
-}
+pub fn says_save_failed(tab: BrowserTab) -> Bool { tab.has_text(css("body"), "couldn't be saved") }

@@ -42,6 +42,8 @@ pub fn Backlog.applied_to(self, stored: Gallery) -> Gallery {
     @changes.has(drawing) or result.drawings.has(drawing) == stored.drawings.has(drawing)
   }
 
+  claim result.unreadable == stored.unreadable
+
   var gallery = copy stored
   for drawing, change in @changes {
     match change {

@@ -1,9 +1,47 @@
 // The drawings that someone has saved, with the newest first.
-import json { Json }
+import json { Json, RawJson }
 import ./drawing { Drawing }
 
-pub data Gallery { drawings: List<Drawing> = [] }
-pub Gallery is Json
+// What can't be read is kept as it was written, since a later version may understand it.
+pub data Gallery { drawings: List<Drawing> = [], unreadable: List<RawJson> = [] }
+
+// This is a stored gallery with nothing wrong in it. `to_text` and `from_text` take any other too.
+pub Gallery is Json { is_saved = true; skip unreadable }
+
+// In storage they're all in one list, and each is read by itself.
+data Entries { drawings: List<RawJson> = [] }
+Entries is Json
+
+// Returns none if the text is too damaged to divide into drawings.
+pub fn from_text(text: Str) -> Gallery? {
+  if json.try_decode<Gallery>(text) is some(whole) { return whole }
+
+  entries = try json.try_decode<Entries>(text)
+  sort_out(entries.drawings)
+}
+
+fn sort_out(entries: [RawJson]) -> Gallery {
+  claim result.drawings == entries.filter_map(drawing_in)
+  claim result.unreadable == entries.filter(entry => drawing_in(entry) is none)
+
+  var gallery = Gallery {}
+  for entry in entries {
+    if drawing_in(entry) is some(drawing) {
+      gallery.drawings.push(drawing)
+    } else {
+      gallery.unreadable.push(entry)
+    }
+  }
+
+  gallery
+}
+
+fn drawing_in(entry: RawJson) -> Drawing? { json.try_decode<Drawing>(entry.text()) }
+
+pub fn to_text(gallery: Gallery) -> Text {
+  readable = gallery.drawings.map(drawing => json.encode_raw(drawing))
+  json.encode(Entries { drawings: readable + gallery.unreadable })
+}
 
 pub fn Gallery.keep(edit self, drawing: Drawing) {
   claim @drawings.has(drawing)

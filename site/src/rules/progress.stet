@@ -56,7 +56,10 @@ pub fn Progress.merged(self, other: Progress) -> Progress {
   }
 
   var both = copy self
-  for number, hints in other.best { both.best[number] = min(hints, both.best.get(number) else hints) }
+  for number, hints in other.best {
+    both.best[number] = min(hints, both.best.get(number) else hints)
+  }
+
   both
 }
 

@@ -1,0 +1,9 @@
+test "a gallery is stored as the first version stored it, and reads back" (drawings: List<Drawing>) {
+  gallery = Gallery { drawings }
+  expect to_text(gallery) == json.encode(gallery) and from_text(to_text(gallery)) == gallery
+}
+
+test "text that can't be divided into drawings is refused, and text with none is an empty gallery" {
+  for text in ["", "7", `{"drawings":[{}`, `{"drawings":{}}`] { expect from_text(text) is none }
+  for text in [`{}`, `{"drawings":null}`] { expect from_text(text) == Gallery {} }
+}

@@ -8,8 +8,9 @@ import ./rules/progress { Hint, Hints, Progress, with_hints }
 import ./rules/puzzle { Verdict }
 
 // A slot whose save has failed holds on to the change, but stops following other tabs. So `stored`
-// is only ever read, and `saved` only ever set.
-live stored = storage.slot("progress", Progress {})
+// is only ever read, and `saved` only ever set. `stored` passes over a bad record, while `saved`
+// reports it, and keeps a copy of the text that it replaces.
+live stored = storage.slot("progress", Progress {}, from_text: progress.from_text)
 live saved = storage.slot("progress", Progress {})
 pub live record = @stored.value.merged(@saved.value)
 

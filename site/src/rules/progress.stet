@@ -1,5 +1,5 @@
 // Which puzzles someone has solved, and with how much help.
-import json { Json }
+import json { Json, RawJson }
 import ./levels { Number }
 import ./release { Release }
 
@@ -32,6 +32,22 @@ pub type Standing = unsolved | helped | unaided
 // `best` has the fewest hints that each solved puzzle took.
 pub data Progress { best: Map<Int, Hints> = Map() }
 pub Progress is Json
+
+// A stored Progress, with its records still to be read.
+data Entries { best: List<RawJson> = [] }
+Entries is Json
+
+// Passes over each record that can't be read. Returns none if the text can't be divided into them.
+pub fn from_text(text: Str) -> Progress? {
+  entries = try json.try_decode<Entries>(text)
+  var found = Progress {}
+  for entry in entries.best {
+    (number, hints) = json.try_decode<(Int, Hints)>(entry.text()) else continue
+    found.best[number] = min(hints, found.best.get(number) else hints)
+  }
+
+  found
+}
 
 pub fn Progress.record(edit self, number: Number, hints: Hints) {
   claim @best.get(number) is some(fewest) and fewest <= hints

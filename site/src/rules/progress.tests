@@ -12,3 +12,7 @@ test "the next puzzle is the first that isn't solved" {
   expect progress.first_unsolved() == 3 and progress.first_unsolved(from: 4) == 5
   expect progress.first_unsolved(from: 1_000_000) == 1_000_000
 }
+
+test "progress with nothing wrong in it is read whole" (progress: Progress) {
+  expect from_text(json.encode(progress)) == progress
+}

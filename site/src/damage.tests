@@ -51,6 +51,11 @@ test "a bad record costs only its own puzzle" {
   expect tab.has_text(css(".toast"), "couldn't be read")
   expect solved(tab) == ["Puzzle 1, solved", "Puzzle 3, solved with hints"]
 
+  // Its record shows that puzzle 3 has had hints, so it needs no new one to stay helped.
+  open_puzzle(tab, 3)
+  pour(tab, [120, 270, 220, 0, 0])
+  expect tab.is_visible("Solved!") and tab.is_visible("Puzzle 3, solved with hints")
+
   open_puzzle(tab, 2)
   pour(tab, [0, -240, 0, 0, 240])
   tab.reload()

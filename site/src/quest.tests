@@ -132,7 +132,7 @@ test "progress that the first version saved leads on to the same wild puzzle tod
   expect title(tab) == "15. Wild Swing"
 }
 
-test "one hint counts as help, until the puzzle is opened again and solved without it" {
+test "one hint counts as help, even when the puzzle is opened again and solved without another" {
   tab = open_puzzles()
   tab.click("Hint: knot")
   tab.click("Free drawing")
@@ -143,5 +143,5 @@ test "one hint counts as help, until the puzzle is opened again and solved witho
   tab.click("Puzzle 1, solved with hints")
   expect tab.is_visible("Puzzle 1, solved with hints")
   pour(tab, to_and_fro)
-  expect tab.is_visible("Puzzle 1, solved") and tab.count(css(".picker .unsolved")) == 11
+  expect tab.is_visible("Puzzle 1, solved with hints") and tab.count(css(".picker .unsolved")) == 11
 }

@@ -1,6 +1,9 @@
 // A solution is helped exactly when its puzzle had had a hint before the funnel was let go.
-import test_tabs { BrowserTab, wait }
+import random
+import test_tabs { BrowserTab, css, wait }
 import ./helpers { aim_of, open_puzzle, open_puzzles, pour, set_aim, solved }
+import ./rules/levels
+import ./rules/progress { Standing }
 
 with test_tabs
 
@@ -59,4 +62,52 @@ test "a hint that's taken in one tab counts in another" {
   first.click("Hint: knot")
   pour(second, to_and_fro)
   for tab in [first, second] { expect solved(tab) == ["Puzzle 1, solved with hints"] }
+}
+
+type Step = hint | release | catch_it | finish | look_away | reopen | reload
+
+test "whatever two tabs do, a puzzle is unaided just if an answer was let go before any hint" {
+  set_time_limit(5m)
+  var rng = random.new(each(1, 2))
+  tabs = [open_puzzles(), open_puzzles()]
+  for number in 1..=6 {
+    aim = levels.level(number).release
+    for tab in tabs { open_puzzle(tab, number) }
+
+    // `earning` has what each tab's swing will earn, if it's left to finish.
+    var is_hinted = false, standing = Standing.unsolved, earning: List<Standing?> = [none, none]
+    var plan = List.filled_by(4, _ => (rng.below(2), Step.all[rng.below(Step.all.size)]))
+    plan.extend([(0, :release), (rng.below(2), :hint)])
+    rng.shuffle(edit plan)
+    plan.extend([(0, :finish), (1, :release), (1, :finish)])
+    for (who, step) in plan {
+      tab = tabs[who]
+      match step {
+        :hint => if not tab.is_visible("Solved!") {
+          tab.click(css(".outcome button"))
+          is_hinted = true
+        }
+        :release => if earning[who] is none {
+          set_aim(tab, [aim.knot, aim.pull_x, aim.pull_y, aim.flick_x, aim.flick_y])
+          tab.press("r")
+          earning[who] = if is_hinted { Standing.helped } else { Standing.unaided }
+        }
+        :catch_it => if earning[who].take() is not none { tab.click("Catch") }
+        :finish => if earning[who].take() is some(earned) {
+          tab.click("Skip to the end")
+          if standing != :unaided { standing = earned }
+        }
+        :look_away => for screen in ["Gallery", "Puzzles"] { tab.click(screen) }
+        :reopen | :reload => {
+          if step == :reload { tab.reload() }
+          open_puzzle(tab, number)
+          earning[who] = none
+        }
+      }
+
+      for other in tabs {
+        expect other.count(css(".picker .{standing.name}:nth-child({number})")) == 1
+      }
+    }
+  }
 }

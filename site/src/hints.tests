@@ -64,6 +64,22 @@ test "a hint that's taken in one tab counts in another" {
   for tab in [first, second] { expect solved(tab) == ["Puzzle 1, solved with hints"] }
 }
 
+test "a hint counts in a tab that was frozen when it was taken" {
+  tab = open_puzzles()
+  tab.store(:local, "progress", `{"best":[],"hinted":[[1,1]]}`, is_heard: false)
+  pour(tab, to_and_fro)
+  expect solved(tab) == ["Puzzle 1, solved with hints"]
+}
+
+test "a hint that there was no room to save still counts" {
+  tab = open_puzzles()
+  tab.set_storage_full(true)
+  tab.click("Hint: knot")
+  open_puzzle(tab, 1)
+  pour(tab, to_and_fro)
+  expect solved(tab) == ["Puzzle 1, solved with hints"]
+}
+
 type Step = hint | release | catch_it | finish | look_away | reopen | reload
 
 test "whatever two tabs do, a puzzle is unaided just if an answer was let go before any hint" {

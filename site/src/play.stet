@@ -1,5 +1,6 @@
 // What's on the table, and the passing of time.
 import ./hand
+import ./quest
 import ./rules/bench { Bench, measure }
 import ./rules/drawing { Drawing }
 import ./rules/lamp { Lamp }
@@ -89,6 +90,7 @@ pub fn load(saved: Drawing) {
 // A puzzle is solved by one release, so only a free drawing keeps its earlier sand.
 pub fn let_go() {
   if @mode == :free and @bench.is_empty() { studio.set_aside() }
+  if @mode == :puzzles { quest.note_release() }
   @bench.let_go(@aim, keeps_sand: @mode == :free)
   if @mode == :free { @free_releases += 1 }
   @funnel = @aim.pull()

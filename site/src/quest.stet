@@ -15,7 +15,10 @@ live saved = storage.slot("progress", Progress {})
 pub live record = @stored.value.merged(@saved.value)
 
 pub var number: Number = @record.first_unsolved()
+
+// The hints that have been shown since the puzzle was opened. The record has any earlier ones.
 var hints: Hints = 0
+var hints_before_release: Hints = 0
 
 pub live level = levels.level(@number)
 live puzzle = @level.puzzle()
@@ -49,10 +52,17 @@ pub fn open_wild() { open(@record.first_unsolved(from: levels.chosen.size + 1)) 
 pub fn take_hint() {
   @hints = min(@hints + 1, 3)
   play.set_aim(with_hints(play.aim, @puzzle.solution, @hints))
+  change_record(it => it.note_hints(@number, @hints))
+}
+
+// Call this as a puzzle's funnel is let go, since later hints can't have helped that swing.
+pub fn note_release() {
+  @stored.read_again()
+  @hints_before_release = @record.hints_taken(@number)
 }
 
 // Stores this change, and any that failed before it, with all that other tabs have stored.
-fn change_record(make_change: pure fn(edit Progress)) {
+fn change_record(make_change: fn(edit Progress)) {
   @stored.read_again()
   var changed = copy @record
   make_change(edit changed)
@@ -62,8 +72,7 @@ fn change_record(make_change: pure fn(edit Progress)) {
 task note_solution {
   run while @verdict == :solved
 
-  (solved, hints_taken) = (@number, @hints)
-  change_record(it => it.record(solved, hints_taken))
+  change_record(it => it.record(@number, @hints_before_release))
 }
 
 task report_unreadable {

@@ -11,8 +11,11 @@ var backlog = Backlog()
 
 // A slot whose save has failed stops following other tabs. So `stored` is only ever read, and
 // `saved` only ever set.
-live stored = storage.slot("gallery", Gallery {}, from_text: gallery.from_text, on.outside_change: drop_done())
-live saved = storage.slot("gallery", Gallery {}, from_text: gallery.from_text, to_text: gallery.to_text)
+live stored =
+  storage.slot("gallery", Gallery {}, from_text: gallery.from_text, on.outside_change: drop_done())
+
+live saved =
+  storage.slot("gallery", Gallery {}, from_text: gallery.from_text, to_text: gallery.to_text)
 
 live shown = @backlog.applied_to(@stored.value)
 pub live drawings = @shown.drawings

@@ -6,7 +6,10 @@ import ./drawing { Drawing }
 pub data Gallery { drawings: List<Drawing> = [], unreadable: List<RawJson> = [] }
 
 // This is a stored gallery with nothing wrong in it. `to_text` and `from_text` take any other too.
-pub Gallery is Json { is_saved = true; skip unreadable }
+pub Gallery is Json {
+  is_saved = true
+  skip unreadable
+}
 
 // In storage they're all in one list, and each is read by itself.
 data Entries { drawings: List<RawJson> = [] }

@@ -1,4 +1,6 @@
-test "a gallery is stored as the first version stored it, and reads back" (drawings: List<Drawing>) {
+test "a gallery is stored as the first version stored it, and reads back" (
+  drawings: List<Drawing>,
+) {
   gallery = Gallery { drawings }
   expect to_text(gallery) == json.encode(gallery) and from_text(to_text(gallery)) == gallery
 }

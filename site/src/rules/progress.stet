@@ -29,26 +29,56 @@ pub fn with_hints(aim: Release, solution: Release, hints: Hints) -> Release {
 
 pub type Standing = unsolved | helped | unaided
 
-// `best` has the fewest hints that each solved puzzle took.
-pub data Progress { best: Map<Int, Hints> = Map() }
+// `best` has the fewest hints that each solved puzzle took, and `hinted` has the most that have
+// ever been taken on each puzzle, solved or not.
+pub data Progress { best: Map<Int, Hints> = Map(), hinted: Map<Int, Hints> = Map() }
 pub Progress is Json
 
 // A stored Progress, with its records still to be read.
-data Entries { best: List<RawJson> = [] }
+data Entries { best: List<RawJson> = [], hinted: List<RawJson> = [] }
 Entries is Json
 
 // Passes over each record that can't be read. Returns none if the text can't be divided into them.
 pub fn from_text(text: Str) -> Progress? {
   entries = try json.try_decode<Entries>(text)
   var found = Progress {}
-  for entry in entries.best {
-    (number, hints) = json.try_decode<(Int, Hints)>(entry.text()) else continue
-    found.best[number] = min(hints, found.best.get(number) else hints)
-  }
-
+  for (number, hints) in readable(entries.best) { keep_fewest(edit found.best, number, hints) }
+  for (number, hints) in readable(entries.hinted) { keep_most(edit found.hinted, number, hints) }
   found
 }
 
+fn readable(entries: [RawJson]) -> List<(Int, Hints)> {
+  entries.filter_map(entry => json.try_decode<(Int, Hints)>(entry.text()))
+}
+
+fn keep_fewest(edit counts: Map<Int, Hints>, number: Int, hints: Hints) {
+  counts[number] = min(hints, counts.get(number) else hints)
+}
+
+fn keep_most(edit counts: Map<Int, Hints>, number: Int, hints: Hints) {
+  counts[number] = max(hints, counts.get(number) else hints)
+}
+
+// The first version kept no `hinted`, but a puzzle that it recorded as helped has had its hints.
+pub fn Progress.hints_taken(self, number: Int) -> Hints {
+  claim (result > 0) == ((@hinted.get(number) else 0) > 0 or (@best.get(number) else 0) > 0)
+
+  max(@hinted.get(number) else 0, @best.get(number) else 0)
+}
+
+pub fn Progress.note_hints(edit self, number: Number, hints: Hints) {
+  claim @hints_taken(number) == max(hints, old @hints_taken(number))
+  claim every other: Int {
+    other == number or @hints_taken(other) == old @hints_taken(other)
+  }
+
+  // A hint neither solves a puzzle nor spoils a record.
+  claim identical(@best, old @best)
+
+  keep_most(edit @hinted, number, hints)
+}
+
+// `hints` is what had been taken when the funnel was let go.
 pub fn Progress.record(edit self, number: Number, hints: Hints) {
   claim @best.get(number) is some(fewest) and fewest <= hints
 
@@ -61,8 +91,9 @@ pub fn Progress.record(edit self, number: Number, hints: Hints) {
   }
 
   claim @best.get(number) == hints or @best.get(number) == (old @best).get(number)
+  claim identical(@hinted, old @hinted)
 
-  @best[number] = min(hints, @best.get(number) else hints)
+  keep_fewest(edit @best, number, hints)
 }
 
 // Everything that either of two tabs knows.
@@ -71,11 +102,14 @@ pub fn Progress.merged(self, other: Progress) -> Progress {
     result.best.get(number) == better_of(@best.get(number), other.best.get(number))
   }
 
-  var both = copy self
-  for number, hints in other.best {
-    both.best[number] = min(hints, both.best.get(number) else hints)
+  claim every number: Int {
+    (result.hinted.get(number) else 0)
+      == max(@hinted.get(number) else 0, other.hinted.get(number) else 0)
   }
 
+  var both = copy self
+  for number, hints in other.best { keep_fewest(edit both.best, number, hints) }
+  for number, hints in other.hinted { keep_most(edit both.hinted, number, hints) }
   both
 }
 
@@ -83,6 +117,25 @@ spec fn better_of(a: Hints?, b: Hints?) -> Hints? {
   first = a else return b
   second = b else return a
   if first <= second { a } else { b }
+}
+
+// Once a puzzle has had a hint in any tab, no later release can earn it a mark of unaided.
+pub fn stays_helped(
+  take hinting: Progress,
+  other_tab: Progress,
+  number: Number,
+  hints: Hints,
+) -> Bool {
+  require hints > 0
+    and hinting.standing(number) != :unaided
+    and other_tab.standing(number) != :unaided
+
+  claim result
+
+  hinting.note_hints(number, hints)
+  var solving = hinting.merged(other_tab)
+  solving.record(number, solving.hints_taken(number))
+  solving.standing(number) == :helped
 }
 
 pub fn Progress.standing(self, number: Number) -> Standing {

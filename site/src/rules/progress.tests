@@ -16,3 +16,10 @@ test "the next puzzle is the first that isn't solved" {
 test "progress with nothing wrong in it is read whole" (progress: Progress) {
   expect from_text(json.encode(progress)) == progress
 }
+
+test "a bad record of hints costs no other record" {
+  progress = from_text(`{"best":[[1,0],[2,9]],"hinted":[[2,1],[3,9],null,[4,3]]}`)
+    else panic("it can be divided")
+  expect [1, 2, 3, 4].map(number => progress.hints_taken(number)) == [0, 1, 0, 3]
+  expect progress.standing(1) == :unaided and progress.standing(2) == :unsolved
+}

@@ -1,7 +1,7 @@
 // A solution is helped exactly when its puzzle had had a hint before the funnel was let go.
 import random
 import test_tabs { BrowserTab, css, wait }
-import ./helpers { aim_of, open_puzzle, open_puzzles, pour, set_aim, solved }
+import ./helpers { aim_of, open_puzzle, open_puzzles, pour, says_save_failed, set_aim, solved }
 import ./rules/levels
 import ./rules/progress { Standing }
 
@@ -78,6 +78,22 @@ test "a hint that there was no room to save still counts" {
   open_puzzle(tab, 1)
   pour(tab, to_and_fro)
   expect solved(tab) == ["Puzzle 1, solved with hints"]
+}
+
+test "such a hint is stored by itself once there's room, for other tabs to count" {
+  first = open_puzzles()
+  first.set_storage_full(true)
+  first.click("Hint: knot")
+  expect says_save_failed(first)
+  first.click(css("[role=alert] button", text: "Dismiss"))
+  wait(5s)
+  expect not says_save_failed(first)
+  first.set_storage_full(false)
+  wait(2s)
+
+  second = open_puzzles()
+  pour(second, to_and_fro)
+  expect solved(second) == ["Puzzle 1, solved with hints"]
 }
 
 type Step = hint | release | catch_it | finish | look_away | reopen | reload

@@ -75,7 +75,8 @@ task note_solution {
   change_record(it => it.record(@number, @hints_before_release))
 }
 
-// Until a hint is stored, another tab or a reload would forget it, so it can't wait for a later save.
+// Until a hint is stored, another tab or a reload would forget it, so it can't wait for a later
+// save.
 task store_hints {
   run while @saved.has_failed and @record.hinted != @stored.value.hinted
 

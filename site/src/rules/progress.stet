@@ -40,6 +40,8 @@ Entries is Json
 
 // Passes over each record that can't be read. Returns none if the text can't be divided into them.
 pub fn from_text(text: Str) -> Progress? {
+  if json.try_decode<Progress>(text) is some(whole) { return whole }
+
   entries = try json.try_decode<Entries>(text)
   var found = Progress {}
   for (number, hints) in readable(entries.best) { keep_fewest(edit found.best, number, hints) }

@@ -78,6 +78,16 @@ test "a save takes in what a frozen tab has missed" {
   expect lamps_shown(open_page()) == ["moon", "rose"]
 }
 
+test "a frozen tab can save a drawing again, having missed its deletion" {
+  tab = open_page()
+  tab.click("Free drawing")
+  for _ in 0..3 { pour(tab, [0, 300, 0, 0, 0]) }
+  tab.store(:local, "gallery", `{"drawings":[]}`, is_heard: false)
+  tab.click("Undo")
+  pour(tab, [0, 300, 0, 0, 0])
+  expect tab.is_visible("Saved") and lamps_shown(open_page()) == ["amber"]
+}
+
 test "a drawing that failed here, and that another tab has saved and deleted, stays deleted" {
   (first, second) = (open_with_swing(), open_with_swing())
   first.set_storage_full(true)

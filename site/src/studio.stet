@@ -28,6 +28,9 @@ pub live is_blank = play.bench.sand.in_funnel == play.bench.sand.total
 pub live is_saved = not play.is_swinging and @drawings.has(@current) and not @saved.has_failed
 pub live can_save = not (@is_blank or play.is_swinging or @is_saved)
 
+// The gallery also shows the backlog, but only a drawing that the browser has kept is called saved.
+tested claim if @is_saved { @stored.value.drawings.has(@current) }
+
 // The count of releases when a drawing was last finished or opened. Nothing saves itself until
 // there has been another, or a drawing would come back after being deleted.
 var releases_seen = 0

@@ -69,6 +69,8 @@ li {
   line-height: 1.25;
   transition: background 0.4s;
 
+  [role="status"] { display: flex; align-items: center; gap: 0.55rem }
+  strong { color: #ffe9c2; font: 1.15rem var(--font-heading) }
   button { flex: none }
   &.solved { background: #17502c }
   &.solved p { font: 1.3rem var(--font-heading) }

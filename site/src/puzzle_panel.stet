@@ -116,7 +116,10 @@ view Outcome() {
   live is_solved = quest.verdict == :solved
 
   <div class="outcome" class.solved={@is_solved}>
-    <p role="status">{say(quest.verdict)}</p>
+    <div role="status">
+      if quest.final_score is some(score) { <strong>"{score}%"</strong> }
+      <p>{say(quest.verdict)}</p>
+    </div>
     if @is_solved {
       <button class="small" on.click={quest.open_next()}>
         "Next puzzle"

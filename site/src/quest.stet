@@ -6,6 +6,7 @@ import ./rules/levels { Number }
 import ./rules/patch { Reading, read_all }
 import ./rules/progress { Hint, Hints, Progress, with_hints }
 import ./rules/puzzle { Verdict }
+import ./rules/score { Percent, score_of }
 
 // A slot whose save has failed holds on to the change, but stops following other tabs. So `stored`
 // is only ever read, and `saved` only ever set. `stored` passes over a bad record, while `saved`
@@ -33,6 +34,13 @@ pub live readings: List<Reading> = if @is_playing {
 }
 
 pub live verdict: Verdict = if @is_playing { @puzzle.judge(play.bench) } else { :untried }
+
+// Only an empty funnel is scored.
+pub live final_score: Percent? = if @verdict is :solved | :missed(_, _) {
+  score_of(@readings)
+} else {
+  none
+}
 
 pub live next_hint = Hint.all.get(@hints)
 

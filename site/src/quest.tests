@@ -60,6 +60,22 @@ test "a miss says what's wrong, and the next try starts on clean glass" {
   expect outcome(tab) == "Solved!" and tally(tab) == [0, 200_000, 0]
 }
 
+test "the verdict gives a score once the funnel is empty, and not before" {
+  tab = open_puzzles()
+  score = css(".outcome strong")
+  expect tab.count(score) == 0
+  pour(tab, [0, 270, -100, 0, 0])
+  expect tab.texts(score) == ["93%"]
+  pour(tab, to_and_fro)
+  expect tab.texts(score) == ["100%"]
+
+  for button in ["Release", "Catch"] {
+    tab.click(button)
+    wait(1s)
+    expect tab.count(score) == 0
+  }
+}
+
 test "a patch is drawn where it's judged, and its color follows its sand" {
   tab = open_puzzles()
   tab.click("Puzzle 2")

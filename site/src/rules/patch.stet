@@ -5,7 +5,7 @@ import ./sand { Sand }
 pub type Goal = darken | keep_clear
 
 // `limit` is the fewest grains that darken the patch, or the most that still leave it clear.
-pub data Patch { spot: Spot, goal: Goal, limit: Int }
+pub data Patch { spot: Spot, goal: Goal, limit: Size }
 
 pub fn Patch.is_met_by(self, grains: Int) -> Bool {
   match @goal {
@@ -15,7 +15,7 @@ pub fn Patch.is_met_by(self, grains: Int) -> Bool {
 }
 
 // A patch, and the grains that are in it now.
-pub data Reading { patch: Patch, grains: Int }
+pub data Reading { patch: Patch, grains: Size }
 
 pub fn Reading.is_met(self) -> Bool { @patch.is_met_by(@grains) }
 

@@ -1,0 +1,60 @@
+// A puzzle's list of tries: the latest ten, and the best.
+import ./bench { poured }
+import ./patch { Reading, read_all }
+import ./puzzle { Puzzle }
+import ./score { Percent, score_of }
+import ./tries { Try }
+
+const latest_count = 10
+
+// A try, and what its aim gives. That's found by pouring it, so nothing stored can make it wrong.
+pub type Row {
+  puzzle: Puzzle,
+  pub readonly attempt: Try,
+  pub readonly readings: List<Reading>,
+  pub readonly score: Percent,
+}
+  claim @readings == read_all(@puzzle.patches, poured(@attempt.aim()))
+  claim @score == score_of(@readings)
+
+// Pouring is slow, so it's left out if one of the `known` rows has the answer.
+pub fn Row.new(puzzle: Puzzle, attempt: Try, known: [Row]) -> Row {
+  claim result.puzzle == puzzle and result.attempt == attempt
+
+  aim = attempt.aim()
+  if known.first_where(row => row.attempt.aim() == aim and row.puzzle == puzzle) is some(same) {
+    return Row { ..same, attempt }
+  }
+
+  readings = read_all(puzzle.patches, poured(aim))
+  Row { puzzle, attempt, readings, score: score_of(readings) }
+}
+
+// The position of the highest score. The rows come newest first, so the first of equals wins.
+pub fn find_best(rows: [Row]) -> Int? {
+  claim (result is none) == rows.is_empty()
+  claim if result is some(best) {
+    0 <= best < rows.size
+      and (every row in rows { row.score <= rows[best].score })
+      and (every newer in 0..best { rows[newer].score < rows[best].score })
+  }
+
+  rows.find_max_by(row => row.score)
+}
+
+// Takes rows that come newest first, and drops those that aren't listed.
+pub fn listed(rows: [Row]) -> List<Row> {
+  claim if rows.size <= 10 { result == rows }
+  claim if rows.size > 10 and find_best(rows) is some(best) {
+    result == if best < 10 { rows[..10] } else { rows[..10] + [rows[best]] }
+  }
+
+  // Whatever is dropped, something that's at least as good stays.
+  claim every row in rows {
+    any kept in result { kept.score >= row.score }
+  }
+
+  var kept = rows.first_items(latest_count).list()
+  if find_best(rows) is some(best) and best >= latest_count { kept.push(rows[best]) }
+  kept
+}

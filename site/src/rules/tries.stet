@@ -1,0 +1,57 @@
+// The releases on each puzzle whose funnel ran empty.
+import ./knot { Knot }
+import ./levels { Number }
+import ./release { Flick, PullX, PullY, Release }
+
+// `made` is the time, in milliseconds. No part has a default, as a Release's parts do, so a stored
+// try that has lost one can't pass for another aim.
+pub data Try {
+  puzzle: Number,
+  made: SafeInt,
+  knot: Knot,
+  pull_x: PullX,
+  pull_y: PullY,
+  flick_x: Flick,
+  flick_y: Flick,
+}
+
+// It's dated no earlier than the puzzle's other tries, so it's the newest whatever the clock says.
+pub fn Try.new(puzzle: Number, aim: Release, now: Moment, others: [Try]) -> Try {
+  claim result.puzzle == puzzle and result.aim() == aim and result.made >= now.ms()
+  claim every other in others { other.puzzle != puzzle or other.made <= result.made }
+
+  var made = now.ms()
+  for other in others {
+    if other.puzzle == puzzle { made = max(made, other.made) }
+  }
+
+  Release { knot: notch, pull_x, pull_y, flick_x, flick_y } = aim
+  Try { puzzle, made, knot: notch, pull_x, pull_y, flick_x, flick_y }
+}
+
+pub fn Try.aim(self) -> Release {
+  Release { knot: @knot, pull_x: @pull_x, pull_y: @pull_y, flick_x: @flick_x, flick_y: @flick_y }
+}
+
+// The newest try of each aim on a puzzle, with the newest first. Tries of one time keep their
+// order.
+pub fn newest_first(all: [Try], puzzle: Number) -> List<Try> {
+  claim every kept in result { kept.puzzle == puzzle and all.has(kept) }
+  claim every given in all {
+    given.puzzle != puzzle
+      or any kept in result { kept.aim() == given.aim() and kept.made >= given.made }
+  }
+
+  claim every later in 0..result.size {
+    every earlier in 0..later {
+      result[earlier].made >= result[later].made and result[earlier].aim() != result[later].aim()
+    }
+  }
+
+  var found = List<Try>()
+  for next in all.filter(one => one.puzzle == puzzle).sorted_by(one => -one.made) {
+    if not found.any(newer => newer.aim() == next.aim()) { found.push(next) }
+  }
+
+  found
+}

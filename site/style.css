@@ -32,26 +32,39 @@ main > [role="tabpanel"] { height: 100%; margin: 0; padding: 0 }
 
 .workshop {
   display: grid;
-  grid-template-columns: minmax(0, 1fr) 24rem;
+  grid-template-columns: minmax(0, 1fr) auto;
   height: 100%;
 }
 
-.panel {
+.beside {
   display: flex;
   flex-direction: column;
-  gap: 1rem;
-  padding: 1.25rem 1.5rem;
+  width: 24rem;
   overflow-y: auto;
   border-inline-start: 1px solid #2a221b;
   background: #19140f;
 }
 
+.panel {
+  display: flex;
+  flex: 1 0 auto;
+  flex-direction: column;
+  gap: 1rem;
+  padding: 1.25rem 1.5rem;
+}
+
 .panel p { margin: 0 }
+
+@media (width >= 68rem) {
+  .beside { flex-direction: row; width: auto }
+  .panel { width: 24rem; overflow-y: auto }
+}
 
 @media (width < 46rem) {
   .room { display: block; height: auto; min-height: 100dvh }
   .room > header { padding-inline: 1rem }
   :root { scroll-padding-top: min(52dvh, 92vw) }
   .workshop { grid-template-columns: minmax(0, 1fr); height: auto }
-  .panel { padding: 1rem; border: 0; background: none }
+  .beside { width: auto; overflow-y: visible; border: 0; background: none }
+  .panel { padding: 1rem }
 }

@@ -11,6 +11,7 @@ import ./quest
 import ./sharing
 import ./stage { Stage }
 import ./studio_panel { StudioPanel }
+import ./try_list { TryList }
 
 task arrive {
   if not quest.record.best.is_empty() { play.switch_to(:puzzles) }
@@ -44,17 +45,20 @@ view Page() {
 view Workshop() {
   <div class="workshop">
     <Stage/>
-    <aside class="panel">
-      if play.mode == :intro {
-        <Intro/>
-        <keys.KeyList/>
-      } else {
-        if play.mode == :puzzles { <PuzzlePanel/> } else { <StudioPanel/> }
-        <SwingButtons/>
-        <KnotControl/>
-        <AimSliders/>
-      }
-      <Tally/>
-    </aside>
+    <div class="beside">
+      <aside class="panel">
+        if play.mode == :intro {
+          <Intro/>
+          <keys.KeyList/>
+        } else {
+          if play.mode == :puzzles { <PuzzlePanel/> } else { <StudioPanel/> }
+          <SwingButtons/>
+          <KnotControl/>
+          <AimSliders/>
+        }
+        <Tally/>
+      </aside>
+      if play.mode == :puzzles { <TryList/> }
+    </div>
   </div>
 }

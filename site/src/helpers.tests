@@ -97,3 +97,8 @@ pub fn solved(tab: BrowserTab) -> List<Text> {
 }
 
 pub fn says_save_failed(tab: BrowserTab) -> Bool { tab.has_text(css("body"), "couldn't be saved") }
+
+// The puzzle's tries, from the top.
+pub fn listed(tab: BrowserTab) -> List<Text> { tab.texts(css(".tries li")) }
+
+pub fn scores(tab: BrowserTab) -> List<Text> { tab.texts(css(".tries .score")) }

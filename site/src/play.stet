@@ -1,5 +1,6 @@
 // What's on the table, and the passing of time.
 import ./hand
+import ./journal
 import ./quest
 import ./rules/bench { Bench, measure }
 import ./rules/drawing { Drawing }
@@ -102,11 +103,18 @@ pub fn let_go_or_skip() {
 }
 
 pub fn advance(ticks: Size) {
-  @bench.advance(ticks)
+  swing_on(it => it.advance(ticks))
   @funnel = @bench.spout() else @funnel
 }
 
-pub fn skip() { @bench.finish() }
+pub fn skip() { swing_on(it => it.finish()) }
+
+// A swing that runs a puzzle's funnel empty is a try, whether it's waited for or skipped.
+fn swing_on(pass_time: fn(edit Bench)) {
+  swing = @bench.swing_under_way() else return
+  pass_time(edit @bench)
+  if @mode == :puzzles and @bench.is_empty() { journal.note_try(swing.release) }
+}
 
 pub fn stop() { @bench.stop() }
 

@@ -22,7 +22,7 @@ var hints: Hints = 0
 var hints_before_release: Hints = 0
 
 pub live level = levels.level(@number)
-live puzzle = @level.puzzle()
+pub live puzzle = @level.puzzle()
 
 // Sand that's poured in another mode has nothing to do with the puzzle.
 live is_playing = play.mode == :puzzles

@@ -1,0 +1,38 @@
+// The list of a puzzle's tries.
+import ./journal
+import ./rules/release { Release }
+import ./rules/score { Percent }
+
+pub view TryList() {
+  <section class="tries" aria-label="Tries">
+    <h3>"Tries"</h3>
+    if journal.rows.is_empty() {
+      <p class="muted">
+        "Each release that empties the funnel is scored and kept here, so that you can bring it back."
+      </p>
+    } else {
+      <ol>
+        for row in journal.rows key row.attempt.aim() {
+          is_best = row.attempt == journal.best?.attempt
+          <Entry aim={row.attempt.aim()} score={row.score} is_best={is_best}/>
+        }
+      </ol>
+    }
+  </section>
+}
+
+view Entry(aim: Release, score: Percent, is_best: Bool) {
+  <li class.best={is_best}>
+    <div>
+      <span class="score">
+        <strong>"{score}%"</strong>
+        if is_best { <small>" best"</small> }
+      </span>
+      <span class="aim">
+        <span>" knot {aim.knot}"</span>
+        <span>" pull {aim.pull_x}, {aim.pull_y}"</span>
+        <span>" flick {aim.flick_x}, {aim.flick_y}"</span>
+      </span>
+    </div>
+  </li>
+}

@@ -102,3 +102,17 @@ pub fn says_save_failed(tab: BrowserTab) -> Bool { tab.has_text(css("body"), "co
 pub fn listed(tab: BrowserTab) -> List<Text> { tab.texts(css(".tries li")) }
 
 pub fn scores(tab: BrowserTab) -> List<Text> { tab.texts(css(".tries .score")) }
+
+// Three near misses on puzzle 12, which score 84%, 98% and 90%.
+pub const near_misses: List<List<Int>> = [
+  [60, -290, 70, 100, 220],
+  [61, -300, 60, 60, 230],
+  [61, -280, 80, 100, 200],
+]
+
+pub fn open_after_near_misses() -> BrowserTab {
+  tab = open_page()
+  open_puzzle(tab, 12)
+  for aim in near_misses { pour(tab, aim) }
+  tab
+}

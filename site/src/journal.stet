@@ -1,18 +1,27 @@
 // The tries that have been made, and the list of them for the puzzle that's being played.
+import storage
+import widgets/toasts
 import ./play
 import ./quest
 import ./rules/release { Release }
 import ./rules/shortlist { Row }
-import ./rules/tries { Try }
+import ./rules/tries { Stored, Try }
 
-var all_tries = List<Try>()
+// A slot whose save has failed stops following other tabs. So `stored` is only ever read, and
+// `saved` only ever set.
+live stored = storage.slot("tries", Stored { tries: [] }, from_text: tries.from_text)
+live saved = storage.slot("tries", Stored { tries: [] }, from_text: tries.from_text)
+
+// This tab's tries that the browser hasn't stored yet, with the newest first.
+var unsaved = List<Try>()
+
+pub live has_unsaved = not @unsaved.is_empty()
+live all_tries = @unsaved + @stored.value.tries
 
 // The rows that were last worked out, so that their aims needn't be poured again.
 var known = List<Row>()
 
-live scored =
-  tries.newest_first(@all_tries, quest.number).map(attempt => Row(quest.puzzle, attempt, @known))
-
+live scored = shortlist.rows_for(@all_tries, quest.number, quest.puzzle, @known)
 pub live rows = shortlist.listed(@scored)
 pub live best: Row? = shortlist.find_best(@rows).map(index => @rows[index])
 
@@ -23,7 +32,20 @@ task remember_rows {
   @known = @scored
 }
 
-// Call this as a release on the puzzle runs its funnel empty.
+// Call this as a release on the puzzle runs its funnel empty. It stores that try, and any that
+// failed before it, with all that other tabs have stored.
 pub fn note_try(aim: Release) {
-  @all_tries.insert(0, Try(quest.number, aim, Clock.now(), @all_tries))
+  @stored.read_again()
+  @unsaved.insert(0, Try(quest.number, aim, Clock.now(), @all_tries))
+  @known = @scored
+  kept = shortlist.trimmed(@all_tries, quest.number, quest.puzzle, @known)
+  @saved.set(Stored { tries: kept })
+  @stored.read_again()
+  if @saved.has_failed { @unsaved.retain(attempt => kept.has(attempt)) } else { @unsaved.clear() }
+}
+
+task report_unreadable {
+  run while @stored.is_unreadable
+
+  toasts.show("The tries that this browser had saved couldn't be read.", kind: :warning)
 }

@@ -6,6 +6,7 @@ import ./rules/score { Percent }
 pub view TryList() {
   <section class="tries" aria-label="Tries">
     <h3>"Tries"</h3>
+    if journal.has_unsaved { <p class="unsaved">"Some tries aren't saved yet."</p> }
     if journal.rows.is_empty() {
       <p class="muted">
         "Each release that empties the funnel is scored and kept here, so that you can bring it back."

@@ -1,5 +1,6 @@
 // A puzzle's list of tries: the latest ten, and the best.
 import ./bench { poured }
+import ./levels { Number }
 import ./patch { Reading, read_all }
 import ./puzzle { Puzzle }
 import ./score { Percent, score_of }
@@ -30,6 +31,11 @@ pub fn Row.new(puzzle: Puzzle, attempt: Try, known: [Row]) -> Row {
   Row { puzzle, attempt, readings, score: score_of(readings) }
 }
 
+// A row for each aim that has been tried on the puzzle with this number, with the newest first.
+pub fn rows_for(all: [Try], number: Number, puzzle: Puzzle, known: [Row]) -> List<Row> {
+  tries.newest_first(all, number).map(attempt => Row(puzzle, attempt, known))
+}
+
 // The position of the highest score. The rows come newest first, so the first of equals wins.
 pub fn find_best(rows: [Row]) -> Int? {
   claim (result is none) == rows.is_empty()
@@ -57,4 +63,24 @@ pub fn listed(rows: [Row]) -> List<Row> {
   var kept = rows.first_items(latest_count).list()
   if find_best(rows) is some(best) and best >= latest_count { kept.push(rows[best]) }
   kept
+}
+
+// What's stored after a try: this puzzle's list, and every try on any other puzzle.
+pub fn trimmed(all: [Try], number: Number, puzzle: Puzzle, known: [Row]) -> List<Try> {
+  claim every kept in result { all.has(kept) }
+  claim every given in all { given.puzzle == number or result.has(given) }
+
+  // A try is only ever dropped for one on the same puzzle that's at least as good.
+  claim every given in all {
+    any kept in result {
+      kept.puzzle == given.puzzle and score_for(puzzle, kept) >= score_for(puzzle, given)
+    }
+  }
+
+  listed(rows_for(all, number, puzzle, known)).map(row => row.attempt)
+    + all.filter(other => other.puzzle != number)
+}
+
+spec fn score_for(puzzle: Puzzle, attempt: Try) -> Int {
+  score_of(read_all(puzzle.patches, poured(attempt.aim())))
 }

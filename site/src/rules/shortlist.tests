@@ -29,9 +29,8 @@ test "dropping tries after each one gives the list that keeping them all would" 
     var kept = List<Try>(), history = List<Int>()
     for turn in 0..40 {
       pick = rng.below(if rng.below(4) == 0 { aims.size } else { 12 })
-      all = tries.newest_first([attempt_at(aims[pick], ms: turn / 3)] + kept, 1)
-      rows = listed(all.map(attempt => Row(puzzle, attempt, known)))
-      kept = rows.map(row => row.attempt)
+      kept = trimmed([attempt_at(aims[pick], ms: turn / 3)] + kept, 1, puzzle, known)
+      rows = rows_for(kept, 1, puzzle, known)
 
       // The model has every aim that was ever poured, with the newest first.
       history = [pick] + history.filter(other => other != pick)

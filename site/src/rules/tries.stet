@@ -1,4 +1,5 @@
 // The releases on each puzzle whose funnel ran empty.
+import json { Json, RawJson }
 import ./knot { Knot }
 import ./levels { Number }
 import ./release { Flick, PullX, PullY, Release }
@@ -13,6 +14,24 @@ pub data Try {
   pull_y: PullY,
   flick_x: Flick,
   flick_y: Flick,
+}
+
+pub Try is Json
+
+// Every puzzle's tries, as they're stored.
+pub data Stored { tries: List<Try> }
+pub Stored is Json
+
+// The same, with each try still to be read.
+data Entries { tries: List<RawJson> }
+Entries is Json
+
+// Drops each try that can't be read. Returns none if the text can't be divided into tries.
+pub fn from_text(text: Str) -> Stored? {
+  if json.try_decode<Stored>(text) is some(whole) { return whole }
+
+  entries = try json.try_decode<Entries>(text)
+  Stored { tries: entries.tries.filter_map(entry => json.try_decode<Try>(entry.text())) }
 }
 
 // It's dated no earlier than the puzzle's other tries, so it's the newest whatever the clock says.

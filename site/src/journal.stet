@@ -3,6 +3,7 @@ import storage
 import widgets/toasts
 import ./play
 import ./quest
+import ./rules/patch { Reading }
 import ./rules/release { Release }
 import ./rules/shortlist { Row }
 import ./rules/tries { Stored, Try }
@@ -25,6 +26,16 @@ live scored = shortlist.rows_for(@all_tries, quest.number, quest.puzzle, @known)
 pub live rows = shortlist.listed(@scored)
 pub live best: Row? = shortlist.find_best(@rows).map(index => @rows[index])
 
+// What the best try showed just before the latest one finished.
+var best_before: List<Reading>? = none
+
+// How many grains more a patch has than in that try, for as long as the latest one's sand lies there.
+pub fn gain(index: Int) -> Int? {
+  if quest.final_score is none { return none }
+
+  quest.readings[index].grains - (try @best_before)[index].grains
+}
+
 task remember_rows {
   run while play.mode == :puzzles
   restart on @scored
@@ -36,6 +47,7 @@ task remember_rows {
 // failed before it, with all that other tabs have stored.
 pub fn note_try(aim: Release) {
   @stored.read_again()
+  @best_before = @best?.readings
   @unsaved.insert(0, Try(quest.number, aim, Clock.now(), @all_tries))
   @known = @scored
   kept = shortlist.trimmed(@all_tries, quest.number, quest.puzzle, @known)

@@ -26,15 +26,19 @@
   gap: 1.25rem;
 
   h3 { margin: 0 0 0.3rem; font: 500 0.85rem var(--font-sans) }
-  ul { display: grid; gap: 0.2rem; margin: 0; padding: 0; list-style: none }
+  ul { display: grid; gap: 0.05rem; margin: 0; padding: 0; list-style: none }
 }
 
+/* There's always room for a difference, so that Release doesn't move when a try finishes. */
 li {
+  position: relative;
   display: flex;
   align-items: center;
   gap: 0.3rem;
   margin: 0;
+  padding-bottom: 0.8rem;
   font-size: 0.85rem;
+  line-height: 1.25rem;
   font-variant-numeric: tabular-nums;
   white-space: nowrap;
 
@@ -47,6 +51,14 @@ li {
     font-size: 0.72rem;
     line-height: 1.25rem;
     text-align: center;
+  }
+
+  .gain {
+    position: absolute;
+    inset: auto 0 0.05rem 1.7rem;
+    color: #ffe9c2;
+    font-size: 0.72rem;
+    line-height: 0.85rem;
   }
 
   &.darken { --tone: #5c4127 }

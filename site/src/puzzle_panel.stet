@@ -1,6 +1,7 @@
 // What the panel says about a puzzle.
 import icons { Icon }
 import widgets/toasts
+import ./journal
 import ./paint/patches { letter }
 import ./play
 import ./quest
@@ -83,7 +84,14 @@ view Figure(index: Int, reading: Reading, limit: Str) {
     <span class="muted">{limit}</span>
     if reading.is_met() and reading.patch.goal == :darken { <Icon name={icons.check}/> }
     if not reading.is_met() and reading.patch.goal == :keep_clear { <Icon name={icons.x}/> }
+    if journal.gain(index) is some(gain) { <small class="gain">" {describe_gain(gain)}"</small> }
   </li>
+}
+
+fn describe_gain(gain: Int) -> Text {
+  if gain == 0 { return "same as best" }
+
+  "{gain.abs().with_commas()} {if gain > 0 { "more" } else { "fewer" }} than best"
 }
 
 fn say(verdict: Verdict) -> Text {

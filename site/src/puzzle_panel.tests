@@ -1,0 +1,56 @@
+import test_tabs { BrowserTab, css, wait }
+import ./helpers {
+  drag, near_misses, open_after_near_misses, open_page, open_puzzle, open_puzzles, pour, scores,
+}
+
+with test_tabs
+
+fn gains(tab: BrowserTab) -> List<Text> { tab.texts(css(".gain")) }
+
+// Patches A and F of puzzle 12, and the score.
+fn figures(tab: BrowserTab) -> List<Text> {
+  patches = tab.texts(css(".patches li"))
+  [patches[0], patches[5]] + tab.texts(css(".outcome strong"))
+}
+
+test "each try is compared with the best before it, and the first with nothing" {
+  set_time_limit(2m)
+  tab = open_page()
+  open_puzzle(tab, 12)
+  pour(tab, near_misses[0])
+  expect figures(tab) == ["A 1,926 of 2,300", "F 522 (50 at most)", "84%"] and gains(tab).is_empty()
+  pour(tab, near_misses[1])
+  expect figures(tab)
+    == ["A 3,560 of 2,300 1,634 more than best", "F 59 (50 at most) 463 fewer than best", "98%"]
+  pour(tab, near_misses[2])
+  expect figures(tab)
+    == ["A 2,507 of 2,300 1,053 fewer than best", "F 214 (50 at most) 155 more than best", "90%"]
+  expect gains(tab).size == 8 and scores(tab) == ["90%", "98% best", "84%"]
+}
+
+test "the differences stay until the glass changes, and no longer" {
+  set_time_limit(2m)
+  tab = open_puzzles()
+  for _ in 0..2 { pour(tab, [0, 270, -100, 0, 0]) }
+  same = List<Text>.filled(4, "same as best")
+  expect gains(tab) == same
+
+  // A new aim, another screen and another tab's better try all leave the glass as it is.
+  tab.type("Pull down", "-90")
+  for button in ["Free drawing", "Release", "Skip to the end", "Puzzles"] { tab.click(button) }
+  pour(open_puzzles(), [0, 270, -130, 0, 0])
+  expect gains(tab) == same
+
+  for button in ["Release", "Catch"] {
+    tab.click(button)
+    wait(1s)
+    expect gains(tab).is_empty()
+  }
+
+  pour(tab, [0, 270, -130, 0, 0])
+  expect gains(tab) == same
+  open_puzzle(tab, 12)
+  expect gains(tab).is_empty()
+  pour(tab, near_misses[0])
+  expect gains(tab).is_empty()
+}

@@ -103,6 +103,14 @@ pub fn listed(tab: BrowserTab) -> List<Text> { tab.texts(css(".tries li")) }
 
 pub fn scores(tab: BrowserTab) -> List<Text> { tab.texts(css(".tries .score")) }
 
+// Brings back the first listed try whose score starts like this.
+pub fn choose(tab: BrowserTab, score: Str) {
+  at = scores(tab).find_where(shown => shown.starts_with(score)) else panic("it's listed")
+  tab.click(css(".tries li:nth-child({at + 1}) button"))
+}
+
+pub fn outcome(tab: BrowserTab) -> Text { tab.texts(css(".outcome p")).join("") }
+
 // Three near misses on puzzle 12, which score 84%, 98% and 90%.
 pub const near_misses: List<List<Int>> = [
   [60, -290, 70, 100, 220],

@@ -36,6 +36,8 @@ pub fn gain(index: Int) -> Int? {
   quest.readings[index].grains - (try @best_before)[index].grains
 }
 
+pub fn stop_comparing() { @best_before = none }
+
 task remember_rows {
   run while play.mode == :puzzles
   restart on @scored

@@ -113,7 +113,21 @@ pub fn skip() { swing_on(it => it.finish()) }
 fn swing_on(pass_time: fn(edit Bench)) {
   swing = @bench.swing_under_way() else return
   pass_time(edit @bench)
-  if @mode == :puzzles and @bench.is_empty() { journal.note_try(swing.release) }
+  if @mode == :puzzles and @bench.is_empty() {
+    quest.note_solution()
+    journal.note_try(swing.release)
+  }
+}
+
+// Lays a try's sand at once. This isn't a release, so it's neither listed nor recorded.
+pub fn bring_back(release: Release) {
+  claim quest.note_solution never called and journal.note_try never called
+  claim quest.note_release never called and quest.take_hint never called
+
+  hand.cancel()
+  @aim = release
+  @bench.lay(release)
+  journal.stop_comparing()
 }
 
 pub fn stop() { @bench.stop() }

@@ -69,18 +69,18 @@ pub fn note_release() {
   @hints_before_release = @record.hints_taken(@number)
 }
 
+// Call this as that swing runs the funnel empty. Sand that's on the glass for any other reason
+// solves nothing.
+pub fn note_solution() {
+  if @verdict == :solved { change_record(it => it.record(@number, @hints_before_release)) }
+}
+
 // Stores this change, and any that failed before it, with all that other tabs have stored.
 fn change_record(make_change: fn(edit Progress)) {
   @stored.read_again()
   var changed = copy @record
   make_change(edit changed)
   @saved.set(changed)
-}
-
-task note_solution {
-  run while @verdict == :solved
-
-  change_record(it => it.record(@number, @hints_before_release))
 }
 
 // Until a hint is stored, another tab or a reload would forget it, so it can't wait for a later

@@ -1,13 +1,11 @@
 import test_tabs { BrowserTab, css, wait }
-import ./helpers { aim_of, color, drag, open_puzzles, pour, set_aim, tally }
+import ./helpers { aim_of, color, drag, open_puzzles, outcome, pour, set_aim, tally }
 import ./rules/bench { poured }
 import ./rules/release { Release }
 
 with test_tabs
 
 const to_and_fro: List<Int> = [0, 270, -130, 0, 0]
-
-fn outcome(tab: BrowserTab) -> Text { tab.texts(css(".outcome p")).join("") }
 
 fn title(tab: BrowserTab) -> Text { tab.texts(css("h2")).join("") }
 

@@ -8,7 +8,7 @@
   li { margin: 0 }
 }
 
-li > div {
+button {
   display: grid;
   grid-template-columns: 2.7rem 1fr;
   align-items: center;
@@ -19,9 +19,12 @@ li > div {
   border: 1px solid #3a2f25;
   border-radius: 5px;
   font-variant-numeric: tabular-nums;
+  text-align: start;
 }
 
-.best > div { border-color: #b97b3e; background: #2b2015 }
+.best button { border-color: #b97b3e; background: #2b2015 }
+li button:hover { border-color: #8a6a45 }
+li button[aria-current="true"] { border-color: #ffe9c2 }
 
 .score {
   display: grid;

@@ -1,5 +1,6 @@
 // The list of a puzzle's tries.
 import ./journal
+import ./play
 import ./rules/release { Release }
 import ./rules/score { Percent }
 
@@ -23,8 +24,10 @@ pub view TryList() {
 }
 
 view Entry(aim: Release, score: Percent, is_best: Bool) {
+  live is_on_glass = play.bench.is_empty() and play.bench.done.last()?.release == aim
+
   <li class.best={is_best}>
-    <div>
+    <button class="plain" aria-current={@is_on_glass} on.click={play.bring_back(aim)}>
       <span class="score">
         <strong>"{score}%"</strong>
         if is_best { <small>" best"</small> }
@@ -34,6 +37,6 @@ view Entry(aim: Release, score: Percent, is_best: Bool) {
         <span>" pull {aim.pull_x}, {aim.pull_y}"</span>
         <span>" flick {aim.flick_x}, {aim.flick_y}"</span>
       </span>
-    </div>
+    </button>
   </li>
 }

@@ -251,6 +251,18 @@ pub fn Bench.load(edit self, swings: [Swing]) {
   }
 }
 
+// Sweeps the glass, and makes one whole swing at once.
+pub fn Bench.lay(edit self, release: Release) {
+  claim @sand.total == old @sand.total and not @is_swinging() and @done == [Swing { release }]
+  claim if @sand.total == measure and poured(release) returns whole { @sand == whole }
+
+  @load([Swing { release }])
+  @finish()
+  if @sand.total == measure {
+    proof ends_as_poured(self, release)
+  }
+}
+
 // Returns the grains of the latest swing to the funnel, by pouring the others again.
 pub fn Bench.undo(edit self) {
   claim @sand.total == old @sand.total and not @is_swinging()

@@ -88,6 +88,8 @@ li {
   &.solved p { font: 1.3rem var(--font-heading) }
 }
 
+.hint { min-height: 1.25em; color: #f0a648; font-size: 0.85rem; line-height: 1.25 }
+
 @media (pointer: coarse) {
   .picker { grid-template-columns: repeat(7, 1fr); gap: 6px }
   .picker button { height: 2.4rem }

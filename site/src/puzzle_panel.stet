@@ -1,9 +1,7 @@
 // What the panel says about a puzzle.
 import icons { Icon }
-import widgets/toasts
 import ./journal
 import ./paint/patches { letter }
-import ./play
 import ./quest
 import ./rules/knot
 import ./rules/levels
@@ -16,6 +14,9 @@ pub view PuzzlePanel() {
   <Heading/>
   <Patches/>
   <Outcome/>
+  <p class="hint" role="status">
+    if quest.latest_hint is some(hint) { {hint_words(hint)} }
+  </p>
 }
 
 view Heading() {
@@ -110,14 +111,12 @@ fn say(verdict: Verdict) -> Text {
 }
 
 // A hint may find its part of the aim right already, so it says what it has done.
-fn take_hint() {
-  hint = quest.next_hint else Hint.flick
-  quest.take_hint()
-  toasts.show(match hint {
-    :knot => "The knot is set: {knot.describe(play.aim.knot)}."
+fn hint_words(hint: Hint) -> Text {
+  match hint {
+    :knot => "The knot is set: {knot.describe(quest.puzzle.solution.knot)}."
     :pull => "The knot and the ring are set. Only the flick is left."
     :flick => "That's the whole answer. Press Release."
-  })
+  }
 }
 
 view Outcome() {
@@ -134,7 +133,7 @@ view Outcome() {
         <Icon name={icons.arrow_right}/>
       </button>
     } else {
-      <button class="small ghost" on.click={take_hint()}>
+      <button class="small ghost" on.click={quest.take_hint()}>
         <Icon name={icons.lightbulb}/>
         if quest.next_hint is some(hint) { "Hint: {hint.name}" } else { "Show again" }
       </button>

@@ -54,3 +54,23 @@ test "the differences stay until the glass changes, and no longer" {
   pour(tab, near_misses[0])
   expect gains(tab).is_empty()
 }
+
+test "the panel has the latest hint's words until a puzzle is opened, and no toast does" {
+  tab = open_page()
+  open_puzzle(tab, 8)
+  words = css(".panel .hint")
+  expect tab.texts(words) == [""]
+  tab.click("Hint: knot")
+  tab.type("Knot", "5")
+  expect tab.texts(words) == ["The knot is set: 3 : 2."]
+  tab.click("Hint: pull")
+  expect tab.texts(words) == ["The knot and the ring are set. Only the flick is left."]
+  for button in ["Hint: flick", "Show again"] {
+    tab.click(button)
+    expect tab.texts(words) == ["That's the whole answer. Press Release."]
+  }
+
+  expect tab.count(css(".toast")) == 0
+  open_puzzle(tab, 8)
+  expect tab.texts(words) == [""]
+}

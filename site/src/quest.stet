@@ -42,6 +42,7 @@ pub live final_score: Percent? = if @verdict is :solved | :missed(_, _) {
   none
 }
 
+pub live latest_hint = Hint.all.get(@hints - 1)
 pub live next_hint = Hint.all.get(@hints)
 
 pub fn open(chosen: Number) {
@@ -72,7 +73,9 @@ pub fn note_release() {
 // Call this as that swing runs the funnel empty. Sand that's on the glass for any other reason
 // solves nothing.
 pub fn note_solution() {
-  if @verdict == :solved { change_record(it => it.record(@number, @hints_before_release)) }
+  if @verdict == :solved {
+    change_record(it => it.record(@number, @hints_before_release))
+  }
 }
 
 // Stores this change, and any that failed before it, with all that other tabs have stored.

@@ -102,7 +102,7 @@ test "three hints give the answer, and the puzzle is marked as helped" {
   tab.click("Puzzle 8")
   tab.click("Hint: knot")
   expect aim_of(tab) == [60, -80, 220, 0, 0]
-  expect tab.has_text(css(".toast"), "The knot is set: 3 : 2.")
+  expect tab.has_text(css(".panel .hint"), "The knot is set: 3 : 2.")
   tab.click("Hint: pull")
   expect aim_of(tab) == [60, 310, 0, 0, 0]
   tab.click("Hint: flick")

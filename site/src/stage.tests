@@ -1,6 +1,8 @@
+import math
 import test_tabs { BrowserTab, TestColor, css, open_blank_tab, wait }
-import ./helpers { color, is_bare, open_puzzles, pour, set_aim }
+import ./helpers { choose, color, is_bare, open_after_near_misses, open_puzzles, pour, set_aim }
 import ./rules/levels
+import ./rules/vector { Vector }
 
 with test_tabs
 
@@ -57,6 +59,22 @@ test "each patch to darken is shaded where it's judged, and its rim turns green 
 
   pour(tab, [120, 270, 220, 0, 0])
   for center in centers { expect is_green(color(tab, center.x - 28.0, center.y)) }
+}
+
+// How many of twelve places around a patch's rim are green.
+fn green_places(tab: BrowserTab, center: Vector) -> Int {
+  List.filled_by(12, hour => F64(hour) * math.tau / 12.0).count(angle => {
+    is_green(color(tab, center.x + 28.0 * angle.cos(), center.y + 28.0 * angle.sin()))
+  })
+}
+
+test "only a patch that's met has any green on it, however nearly full the others are" {
+  set_time_limit(2m)
+  tab = open_after_near_misses()
+  choose(tab, "84%")
+  wait(1s)
+  patches = levels.level(12).puzzle().patches
+  expect patches[..5].map(patch => green_places(tab, patch.spot.center())) == [0, 0, 12, 0, 12]
 }
 
 fn open_in_window(width: Int, height: Int, pixel_ratio: F64) -> BrowserTab {

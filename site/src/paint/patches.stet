@@ -7,6 +7,7 @@ import ./shapes { circle, fill, stroke, write }
 
 const wanted = "#33200f"
 const clear = "#0c85b8"
+const filling = "#d98a00"
 const met = "#14913f"
 const spoiled = "#dc2626"
 
@@ -22,7 +23,7 @@ pub fn paint(pen: CanvasRenderingContext2D, readings: [Reading], zoom: F64) {
     pen.global_alpha = 1
 
     match reading.patch.goal {
-      :darken => paint_progress(pen, center, radius, reading.share())
+      :darken => paint_progress(pen, center, radius, reading)
       :keep_clear => paint_dashes(pen, center, radius, color)
     }
 
@@ -43,15 +44,16 @@ fn color_of(reading: Reading) -> Str {
   }
 }
 
-// The rim turns green as the patch fills.
-fn paint_progress(pen: CanvasRenderingContext2D, center: Vector, radius: F64, share: F64) {
+// The rim turns amber as the patch fills, and green only once it's met.
+fn paint_progress(pen: CanvasRenderingContext2D, center: Vector, radius: F64, reading: Reading) {
+  share = reading.share()
   circle(pen, center, radius + 1.5)
   stroke(pen, wanted, 2.5)
   if share == 0.0 { return }
 
   pen.begin_path()
   pen.arc(center.x, center.y, radius + 2.0, -tau / 4.0, (share - 0.25) * tau)
-  stroke(pen, met, 4.5)
+  stroke(pen, if reading.is_met() { met } else { filling }, 4.5)
 }
 
 fn paint_dashes(pen: CanvasRenderingContext2D, center: Vector, radius: F64, color: Str) {

@@ -28,6 +28,7 @@ live shown = Scene {
   swinging: play.bench.swing_under_way()?.release,
   shows_guide: play.can_aim and not @is_aim_poured,
   is_at_rest: play.can_aim and hand.held != :funnel,
+  is_faint: play.bench.is_empty() and hand.held != :funnel,
   shows_scale: play.can_aim and @grip == :knot,
   zoom: (680.0 / @page_width).clamp(1.0, 1.7),
 }

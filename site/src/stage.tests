@@ -1,6 +1,9 @@
 import math
 import test_tabs { BrowserTab, TestColor, css, open_blank_tab, wait }
-import ./helpers { choose, color, is_bare, open_after_near_misses, open_puzzles, pour, set_aim }
+import ./helpers {
+  choose, color, drag, is_aimed_near, is_bare, open_after_near_misses, open_puzzles, point, pour,
+  set_aim, tally,
+}
 import ./rules/levels
 import ./rules/vector { Vector }
 
@@ -46,6 +49,37 @@ test "the sand sinks in the funnel as it's poured" {
   for _ in 0..2 { pour(tab, [0, 300, 0, 0, 0]) }
   wait(1s)
   expect color(tab, 0.0, -42.0).b < 100 and color(tab, 0.0, -74.0).b > 200
+}
+
+// The cord and the funnel's spout, where no sand has fallen.
+fn is_rig_solid(tab: BrowserTab) -> List<Bool> {
+  wait(1s)
+  [-150.0, -26.0].map(y => color(tab, 0.0, y).b < 130)
+}
+
+test "an empty funnel and its cord are faint until it's taken hold of" {
+  set_time_limit(2m)
+  (screen, swings) = each(("Puzzles", 1), ("Free drawing", 3))
+  tab = open_puzzles()
+  tab.click(screen)
+  for _ in 0..swings {
+    expect is_rig_solid(tab) == [true, true]
+    pour(tab, [0, 300, 0, 0, 0])
+  }
+
+  expect is_rig_solid(tab) == [false, false]
+  point(tab, 0.0, -54.0)
+  tab.pointer_down()
+  expect is_rig_solid(tab) == [true, true]
+  tab.pointer_up()
+  expect is_rig_solid(tab) == [false, false]
+
+  // The knot, the ring and the arrow's handle are still there to be moved.
+  expect is_red(color(tab, 5.0, -420.0))
+  drag(tab, (0.0, -424.0), (0.0, -187.0))
+  drag(tab, (300.0, 0.0), (200.0, 100.0))
+  drag(tab, (156.0, 100.0), (200.0, 6.0))
+  expect is_aimed_near(tab, [120, 200, 100, 0, -200]) and tally(tab)[0] == 0
 }
 
 test "each patch to darken is shaded where it's judged, and its rim turns green when it's full" {

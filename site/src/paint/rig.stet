@@ -45,7 +45,10 @@ pub fn paint_cord(pen: CanvasRenderingContext2D, notch: Knot, funnel: Vector) {
     circle(pen, eye, 4.5)
     stroke(pen, brass, 2.0)
   }
+}
 
+pub fn paint_knot(pen: CanvasRenderingContext2D, notch: Knot, funnel: Vector) {
+  knot = layout.knot_place(notch, funnel)
   circle(pen, knot, 10.0)
   fill(pen, "#d9482b")
   stroke(pen, "#4a1710", 1.5)

@@ -21,6 +21,7 @@ pub data Scene {
   // The release that the funnel is swinging from, if it's swinging.
   swinging: Release?,
   is_at_rest: Bool,
+  is_faint: Bool,
   shows_guide: Bool,
   shows_scale: Bool,
 
@@ -43,8 +44,12 @@ pub fn paint(pen: CanvasRenderingContext2D, scene: Scene, plate: Plate) {
   if not scene.is_at_rest { patches.paint(pen, scene.readings, scene.zoom) }
   if scene.shows_guide { marks.paint_guide(pen, scene.aim) }
   if scene.swinging is not none { rig.paint_stream(pen, scene.funnel) }
-  rig.paint_cord(pen, (scene.swinging else scene.aim).knot, scene.funnel)
+  notch = (scene.swinging else scene.aim).knot
+  pen.global_alpha = if scene.is_faint { 0.14 } else { 1.0 }
+  rig.paint_cord(pen, notch, scene.funnel)
   rig.paint_funnel(pen, scene.funnel, scene.fullness)
+  pen.global_alpha = 1
+  rig.paint_knot(pen, notch, scene.funnel)
   if scene.is_at_rest {
     patches.paint(pen, scene.readings, scene.zoom)
     marks.paint_handles(pen, scene.aim, scene.zoom)

@@ -55,9 +55,22 @@ main > [role="tabpanel"] { height: 100%; margin: 0; padding: 0 }
 
 .panel p { margin: 0 }
 
+@media (width >= 46rem) {
+  .panel.crowded { gap: 0.6rem; padding-block: 0.9rem 0.6rem }
+}
+
 @media (width >= 68rem) {
   .beside { flex-direction: row; width: auto }
   .panel { width: 24rem; overflow-y: auto }
+}
+
+/* A touch screen's controls are taller, so its puzzles go in one row to leave them room. */
+@media (pointer: coarse) and (width >= 68rem) {
+  .panel.crowded { width: 30rem; gap: 0.45rem; padding-top: 0.6rem }
+}
+
+@media (width < 22rem) {
+  .room > header [role="tablist"] { gap: 0.75rem }
 }
 
 @media (width < 46rem) {

@@ -46,7 +46,7 @@ view Workshop() {
   <div class="workshop">
     <Stage/>
     <div class="beside">
-      <aside class="panel">
+      <aside class="panel" class.crowded={play.mode == :puzzles}>
         if play.mode == :intro {
           <Intro/>
           <keys.KeyList/>

@@ -20,6 +20,8 @@
   [aria-current="true"]:not(.unaided) { color: #ffe9c2 }
 }
 
+hgroup p { font-size: 0.9rem; line-height: 1.3 }
+
 .patches {
   display: grid;
   grid-template-columns: 1fr 1fr;
@@ -31,12 +33,9 @@
 
 /* There's always room for a difference, so that Release doesn't move when a try finishes. */
 li {
-  position: relative;
-  display: flex;
-  align-items: center;
-  gap: 0.3rem;
+  display: grid;
+  grid-template-rows: auto 0.8rem;
   margin: 0;
-  padding-bottom: 0.8rem;
   font-size: 0.85rem;
   line-height: 1.25rem;
   font-variant-numeric: tabular-nums;
@@ -53,13 +52,8 @@ li {
     text-align: center;
   }
 
-  .gain {
-    position: absolute;
-    inset: auto 0 0.05rem 1.7rem;
-    color: #ffe9c2;
-    font-size: 0.72rem;
-    line-height: 0.85rem;
-  }
+  .count { display: flex; align-items: center; gap: 0.3rem }
+  .gain { margin-inline-start: 1.7rem; color: #ffe9c2; font-size: 0.72rem; line-height: 0.7rem }
 
   &.darken { --tone: #5c4127 }
   &.darken.met { --tone: #14813a; color: #8fe0ac }
@@ -73,8 +67,8 @@ li {
   align-items: center;
   justify-content: space-between;
   gap: 0.5rem;
-  height: 3.1rem;
-  padding-inline: 0.8rem 0.5rem;
+  min-height: 3.1rem;
+  padding: 0.25rem 0.5rem 0.25rem 0.8rem;
   border-radius: var(--radius);
   background: #241c15;
   font-size: 0.85rem;
@@ -93,4 +87,17 @@ li {
 @media (pointer: coarse) {
   .picker { grid-template-columns: repeat(7, 1fr); gap: 6px }
   .picker button { height: 2.4rem }
+}
+
+@media (pointer: coarse) and (width >= 68rem) {
+  .picker { grid-template-columns: repeat(13, 1fr); gap: 3px }
+  .picker button { height: 2.1rem }
+}
+
+/* A phone has no room for two columns of differences, so each goes beside its count. */
+@media (width < 26rem) {
+  .patches { grid-template-columns: 1fr; gap: 0.6rem }
+  .patches ul { gap: 0.2rem }
+  li { display: flex; flex-wrap: wrap; align-items: center }
+  li .gain { margin-inline-start: auto; padding-inline-start: 0.4rem; line-height: inherit }
 }

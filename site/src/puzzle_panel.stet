@@ -80,11 +80,13 @@ view Patches() {
 
 view Figure(index: Int, reading: Reading, limit: Str) {
   <li class={reading.patch.goal.name} class.met={reading.is_met()}>
-    <b>{letter(index)}</b>
-    " {reading.grains.with_commas()} "
-    <span class="muted">{limit}</span>
-    if reading.is_met() and reading.patch.goal == :darken { <Icon name={icons.check}/> }
-    if not reading.is_met() and reading.patch.goal == :keep_clear { <Icon name={icons.x}/> }
+    <span class="count">
+      <b>{letter(index)}</b>
+      " {reading.grains.with_commas()} "
+      <span class="muted">{limit}</span>
+      if reading.is_met() and reading.patch.goal == :darken { <Icon name={icons.check}/> }
+      if not reading.is_met() and reading.patch.goal == :keep_clear { <Icon name={icons.x}/> }
+    </span>
     if journal.gain(index) is some(gain) { <small class="gain">" {describe_gain(gain)}"</small> }
   </li>
 }

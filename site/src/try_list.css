@@ -51,6 +51,6 @@ li button[aria-current="true"] { border-color: #ffe9c2 }
 
 /* A wide window has room for the whole list in a column of its own, beside the glass. */
 @media (width >= 68rem) {
-  .tries { order: -1; width: 11.5rem; padding: 1.25rem 0 1rem 0.9rem; overflow-y: auto }
+  .tries { order: -1; width: 11.5rem; padding: 0.9rem 0.2rem 0.6rem 0.9rem; overflow-y: auto }
   .aim { flex-direction: column }
 }

@@ -45,7 +45,7 @@ pub fn paint(pen: CanvasRenderingContext2D, scene: Scene, plate: Plate) {
   if scene.shows_guide { marks.paint_guide(pen, scene.aim) }
   if scene.swinging is not none { rig.paint_stream(pen, scene.funnel) }
   notch = (scene.swinging else scene.aim).knot
-  pen.global_alpha = if scene.is_faint { 0.14 } else { 1.0 }
+  pen.global_alpha = if scene.is_faint { 0.18 } else { 1.0 }
   rig.paint_cord(pen, notch, scene.funnel)
   rig.paint_funnel(pen, scene.funnel, scene.fullness)
   pen.global_alpha = 1

@@ -29,7 +29,8 @@ pub live best: Row? = shortlist.find_best(@rows).map(index => @rows[index])
 // What the best try showed just before the latest one finished.
 var best_before: List<Reading>? = none
 
-// How many grains more a patch has than in that try, for as long as the latest one's sand lies there.
+// How many grains more a patch has than in that try, for as long as the latest one's sand lies
+// there.
 pub fn gain(index: Int) -> Int? {
   if quest.final_score is none { return none }
 

@@ -7,6 +7,7 @@ pub type Percent = Int where 0 <= it <= 100
 pub fn score_of(readings: [Reading]) -> Percent {
   require not readings.is_empty()
 
+  claim never panics
   spec total = readings.sum(points_for)
   claim result * readings.size <= total < (result + 1) * readings.size
 
@@ -17,6 +18,11 @@ pub fn score_of(readings: [Reading]) -> Percent {
 }
 
 fn points_for(reading: Reading) -> Int {
+  claim (result == 100) == reading.is_met()
+  spec fewer = min(reading.grains, reading.patch.limit)
+  spec more = max(reading.grains, reading.patch.limit)
+  claim reading.is_met() or result * more <= 100 * fewer < (result + 1) * more
+
   (grains, limit) = (reading.grains, reading.patch.limit)
   if reading.is_met() { return 100 }
 

@@ -1,5 +1,5 @@
 // A puzzle's list of tries: the latest ten, and the best.
-import ./bench { poured }
+import ./bench { Bench, Swing, ends_as_poured, measure, poured }
 import ./levels { Number }
 import ./patch { Reading, read_all }
 import ./puzzle { Puzzle }
@@ -18,6 +18,29 @@ pub type Row {
   claim @readings == read_all(@puzzle.patches, poured(@attempt.aim()))
   claim @score == score_of(@readings)
 
+// A row shows what the page will once its aim is released, after whatever was on the table, in
+// frames of any lengths. It has 100% just if that solves the puzzle.
+pub fn is_true_to_play(row: Row, take played: Bench, frames: [Size]) -> Bool {
+  require played.sand.total == measure
+
+  claim result
+
+  release = row.attempt.aim()
+  played.let_go(release, keeps_sand: false)
+  for ticks in frames {
+    invariant played.sand.total == measure and played.plan() == [Swing { release }]
+
+    played.advance(ticks)
+  }
+
+  played.finish()
+  proof ends_as_poured(played, release)
+  readings = read_all(row.puzzle.patches, played.sand)
+  row.readings == readings
+    and row.score == score_of(readings)
+    and (row.score == 100) == (row.puzzle.judge(played) == :solved)
+}
+
 // Pouring is slow, so it's left out if one of the `known` rows has the answer.
 pub fn Row.new(puzzle: Puzzle, attempt: Try, known: [Row]) -> Row {
   claim result.puzzle == puzzle and result.attempt == attempt
@@ -33,7 +56,12 @@ pub fn Row.new(puzzle: Puzzle, attempt: Try, known: [Row]) -> Row {
 
 // A row for each aim that has been tried on the puzzle with this number, with the newest first.
 pub fn rows_for(all: [Try], number: Number, puzzle: Puzzle, known: [Row]) -> List<Row> {
-  tries.newest_first(all, number).map(attempt => Row(puzzle, attempt, known))
+  claim result.map(row => row.attempt) == tries.newest_first(all, number)
+  claim every row in result { row.puzzle == puzzle }
+
+  var rows = List<Row>()
+  for attempt in tries.newest_first(all, number) { rows.push(Row(puzzle, attempt, known)) }
+  rows
 }
 
 // The position of the highest score. The rows come newest first, so the first of equals wins.
@@ -54,6 +82,8 @@ pub fn listed(rows: [Row]) -> List<Row> {
   claim if rows.size > 10 and find_best(rows) is some(best) {
     result == if best < 10 { rows[..10] } else { rows[..10] + [rows[best]] }
   }
+
+  claim every kept in result { rows.has(kept) }
 
   // Whatever is dropped, something that's at least as good stays.
   claim every row in rows {

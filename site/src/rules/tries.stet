@@ -67,8 +67,14 @@ pub fn newest_first(all: [Try], puzzle: Number) -> List<Try> {
     }
   }
 
+  sorted = all.filter(one => one.puzzle == puzzle).sorted_by(one => -one.made)
   var found = List<Try>()
-  for next in all.filter(one => one.puzzle == puzzle).sorted_by(one => -one.made) {
+  for at, next in sorted {
+    invariant every kept in found { sorted[..at].has(kept) }
+    invariant every given in sorted[..at] {
+      any kept in found { kept.aim() == given.aim() and kept.made >= given.made }
+    }
+
     if not found.any(newer => newer.aim() == next.aim()) { found.push(next) }
   }
 

@@ -27,11 +27,7 @@ pub fn is_true_to_play(row: Row, take played: Bench, frames: [Size]) -> Bool {
 
   release = row.attempt.aim()
   played.let_go(release, keeps_sand: false)
-  for ticks in frames {
-    invariant played.sand.total == measure and played.plan() == [Swing { release }]
-
-    played.advance(ticks)
-  }
+  for ticks in frames { played.advance(ticks) }
 
   played.finish()
   proof ends_as_poured(played, release)

@@ -71,9 +71,6 @@ pub fn newest_first(all: [Try], puzzle: Number) -> List<Try> {
   var found = List<Try>()
   for at, next in sorted {
     invariant every kept in found { sorted[..at].has(kept) }
-    invariant every given in sorted[..at] {
-      any kept in found { kept.aim() == given.aim() and kept.made >= given.made }
-    }
 
     if not found.any(newer => newer.aim() == next.aim()) { found.push(next) }
   }

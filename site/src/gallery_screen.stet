@@ -2,6 +2,7 @@
 import browser
 import icons { Icon }
 import ./play
+import ./rules/card { Card }
 import ./rules/drawing { Drawing }
 import ./rules/glass
 import ./sharing
@@ -19,7 +20,7 @@ pub view GalleryScreen() {
         "{studio.unreadable_count.with_noun("drawing", "drawings")} can't be read."
       </p>
     }
-    if studio.drawings.is_empty() {
+    if studio.cards.is_empty() {
       <div class="nothing">
         <h2>"No drawings yet"</h2>
         <p class="muted">
@@ -29,18 +30,20 @@ pub view GalleryScreen() {
       </div>
     } else {
       <ul>
-        for index, drawing in studio.drawings if index < @most_shown key drawing.code() {
-          <Card drawing={drawing} name="Drawing {studio.drawings.size - index}"/>
+        for index, card in studio.cards if index < @most_shown key card.id() {
+          <CardView card={card} name="Drawing {studio.cards.size - index}"/>
         }
       </ul>
-      if studio.drawings.size > @most_shown {
+      if studio.cards.size > @most_shown {
         <button class="more" on.click={@most_shown += page_size}>"Show older drawings"</button>
       }
     }
   </div>
 }
 
-view Card(drawing: Drawing, name: Str) {
+view CardView(card: Card, name: Str) {
+  drawing = card.drawing()
+
   <li style.--glow={drawing.lamp.glow}>
     <canvas
       width={glass.width}
@@ -54,7 +57,7 @@ view Card(drawing: Drawing, name: Str) {
       <Tool icon={icons.play} label="Pour it again" on.press={studio.open(drawing)}/>
       <Tool icon={icons.link} label="Copy a link" on.press={sharing.copy_link(drawing)}/>
       <Tool icon={icons.download} label="Download a picture" on.press={sharing.download(drawing)}/>
-      <Tool icon={icons.trash_2} label="Delete" on.press={studio.delete(drawing)}/>
+      <Tool icon={icons.trash_2} label="Delete" on.press={studio.delete(card)}/>
     </div>
   </li>
 }

@@ -1,8 +1,6 @@
-import json
 import test_tabs { BrowserTab, css, role, wait }
-import ./helpers { aim_of, captions, is_sandy, open_page, pour, tally }
+import ./helpers { aim_of, captions, gallery_text, is_sandy, open_gallery, open_page, pour, tally }
 import ./rules/bench { Swing }
-import ./rules/gallery { Gallery }
 import ./rules/release { Release }
 
 with test_tabs
@@ -130,7 +128,7 @@ test "a large gallery shows its newest drawings first, and the rest on request" 
   })
 
   tab = open_page()
-  tab.store(:local, "gallery", json.encode(Gallery { drawings }))
+  tab.store(:local, "gallery", gallery_text(drawings))
   expect captions(tab).size == 12 and captions(tab)[0] == "1 swing, 100 grains"
   tab.click("Show older drawings")
   expect captions(tab).last() == "1 swing, 1,300 grains"
@@ -183,4 +181,15 @@ test "a deleted drawing that's kept after all goes back to its own place" {
   tab.click(css("li:last-child [aria-label='Delete']"))
   tab.click("Keep it")
   expect captions(tab) == before
+}
+
+test "of two cards that look alike, just one is deleted, and it goes back to its own place" {
+  (alike, other) = ("jade_0.300.0.0.0.1", "jade_0.300.0.0.0.2")
+  tab = open_gallery([alike, other, alike])
+  expect captions(tab) == ["1 swing, 100 grains", "1 swing, 200 grains", "1 swing, 100 grains"]
+  tab.click(css("li:last-child [aria-label='Delete']"))
+  expect captions(tab) == ["1 swing, 100 grains", "1 swing, 200 grains"]
+  tab.click("Keep it")
+  tab.reload()
+  expect captions(tab) == ["1 swing, 100 grains", "1 swing, 200 grains", "1 swing, 100 grains"]
 }

@@ -1,10 +1,26 @@
 // Steps that the page tests share. Places are given in cells from the middle of the glass.
-import test_tabs { BrowserTab, TestColor, css, open_tab, wait }
+import json
+import test_tabs { BrowserTab, TestColor, css, open_blank_tab, open_tab, wait }
+import ./rules/drawing { Drawing }
 
 // Few frames make a long swing quick to test.
 pub fn open_page(address: Str = "/", browser: Str = "tab") -> BrowserTab {
   tab = open_tab(address, browser: browser)
   tab.set_frame_rate(5)
+  tab
+}
+
+// A gallery as the first version stored it.
+pub fn gallery_text(drawings: List<Drawing>) -> Text { "\{\"drawings\":{json.encode(drawings)}}" }
+
+// Opens a gallery of the drawings that these links' codes give, with the newest first.
+pub fn open_gallery(codes: [Text]) -> BrowserTab {
+  drawings = codes.map(code => drawing.from_code(code) else panic("the code is sound"))
+  tab = open_blank_tab()
+  tab.store(:local, "gallery", gallery_text(drawings))
+  tab.visit("/")
+  tab.set_frame_rate(5)
+  tab.click("Gallery")
   tab
 }
 

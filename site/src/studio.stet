@@ -3,7 +3,8 @@ import router
 import storage
 import widgets/toasts
 import ./play
-import ./rules/backlog { Backlog, Change }
+import ./rules/backlog { Backlog }
+import ./rules/card { Card }
 import ./rules/drawing { Drawing }
 import ./rules/gallery { Gallery }
 
@@ -18,18 +19,18 @@ live saved =
   storage.slot("gallery", Gallery {}, from_text: gallery.from_text, to_text: gallery.to_text)
 
 live shown = @backlog.applied_to(@stored.value)
-pub live drawings = @shown.drawings
+pub live cards = @shown.cards
 pub live unreadable_count = @shown.unreadable.size
 
 // A swing that's under way isn't part of the drawing until it ends.
 live current = Drawing { swings: play.bench.done, lamp: play.lamp }
 
 pub live is_blank = play.bench.sand.in_funnel == play.bench.sand.total
-pub live is_saved = not play.is_swinging and @drawings.has(@current) and not @saved.has_failed
+pub live is_saved = not play.is_swinging and @shown.shows(@current) and not @saved.has_failed
 pub live can_save = not (@is_blank or play.is_swinging or @is_saved)
 
 // The gallery also shows the backlog, but only a drawing that the browser has kept is called saved.
-tested claim if @is_saved { @stored.value.drawings.has(@current) }
+tested claim if @is_saved { @stored.value.shows(@current) }
 
 // The count of releases when a drawing was last finished or opened. Nothing saves itself until
 // there has been another, or a drawing would come back after being deleted.
@@ -49,7 +50,7 @@ task report_unreadable {
 }
 
 live has_unsaved_table =
-  play.free_drawing is some(drawn) and not drawn.swings.is_empty() and not @drawings.has(drawn)
+  play.free_drawing is some(drawn) and not drawn.swings.is_empty() and not @shown.shows(drawn)
 
 // After a failed save, the gallery shows a drawing that the browser hasn't kept.
 task ask_before_leaving {
@@ -59,9 +60,9 @@ task ask_before_leaving {
 }
 
 // Stores this change, and any that failed before it, in the newest gallery.
-fn change_gallery(drawing: Drawing, change: Change) {
+fn change_gallery(note_change: fn()) {
   @stored.read_again()
-  @backlog.add(drawing, change)
+  note_change()
   @saved.set(@shown)
   @stored.read_again()
   drop_done()
@@ -69,15 +70,20 @@ fn change_gallery(drawing: Drawing, change: Change) {
 
 fn drop_done() { @backlog.drop_done(@stored.value) }
 
-pub fn save() { change_gallery(@current, :keep) }
+pub fn save() {
+  change_gallery(() => @backlog.add(@shown.id_to_keep(@current), :keep))
+}
 
-pub action delete(drawing: Drawing) {
+pub action delete(card: Card) {
   overlap if running
 
-  older = @drawings.reversed().find(drawing) else return
-  change_gallery(drawing, :remove)
+  older = @cards.reversed().find(card) else return
+  twins = @cards.filter(other => other.swings == card.swings and other != card).map(it => it.id())
+  change_gallery(() => @backlog.add(card.id(), :remove))
   if await toasts.show_with_button("The drawing was deleted.", "Keep it") {
-    change_gallery(drawing, :put_back(older))
+    change_gallery(
+      () => @backlog.add(@shown.id_to_put_back(card, twins), :put_back(card.lamp, older))
+    )
   }
 }
 

@@ -1,7 +1,7 @@
 // A drawing that isn't in the gallery is never lost without a word, however it came to be unsaved.
 import json
 import test_tabs { BrowserTab, css, open_blank_tab, wait }
-import ./helpers { drag, open_page, pour }
+import ./helpers { drag, gallery_text, open_page, pour }
 import ./rules/drawing { Drawing }
 import ./rules/gallery { Gallery }
 
@@ -25,7 +25,7 @@ fn Unsaved.code(self) -> Text { @lamp + swing_across.repeat(@swings) }
 fn open_with(unsaved: Unsaved) -> BrowserTab {
   other = drawing.from_code("rose_0.0.200.0.0.50") else panic("the code is sound")
   tab = open_blank_tab()
-  tab.store(:local, "gallery", json.encode(Gallery { drawings: [other] }))
+  tab.store(:local, "gallery", gallery_text([other]))
   is_from_link = unsaved is :arriving | :linked
   tab.visit(if is_from_link { "/?drawing={unsaved.code()}" } else { "/" })
   tab.set_frame_rate(5)
@@ -65,7 +65,7 @@ fn clear_by(tab: BrowserTab, clearing: Clearing) {
 }
 
 fn newest_saved(tab: BrowserTab) -> Text {
-  json.decode<Gallery>(tab.stored(:local, "gallery") else "").drawings[0].code()
+  json.decode<Gallery>(tab.stored(:local, "gallery") else "").cards[0].drawing().code()
 }
 
 test "whatever clears the glass offers to put back the whole of an unsaved drawing" {

@@ -12,7 +12,7 @@ pub const measures = 3
 pub data Drawing { swings: List<Swing>, lamp: Lamp } where has_sand_for(swings)
 pub Drawing is Json
 
-fn has_sand_for(swings: [Swing]) -> Bool {
+pub fn has_sand_for(swings: [Swing]) -> Bool {
   swings.sum(swing => Int(swing.ticks)) <= measures * longest_swing
 }
 

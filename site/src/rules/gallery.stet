@@ -1,13 +1,15 @@
 // The drawings that someone has saved, with the newest first.
 import json { Json, RawJson }
+import ./card { Card, Id, free_id, told_apart }
 import ./drawing { Drawing }
 
 // What can't be read is kept as it was written, since a later version may understand it.
-pub data Gallery { drawings: List<Drawing> = [], unreadable: List<RawJson> = [] }
+pub data Gallery { cards: List<Card> = [], unreadable: List<RawJson> = [] }
 
 // This is a stored gallery with nothing wrong in it. `to_text` and `from_text` take any other too.
 pub Gallery is Json {
   is_saved = true
+  cards as "drawings"
   skip unreadable
 }
 
@@ -17,20 +19,19 @@ Entries is Json
 
 // Returns none if the text is too damaged to divide into drawings.
 pub fn from_text(text: Str) -> Gallery? {
-  if json.try_decode<Gallery>(text) is some(whole) { return whole }
-
-  entries = try json.try_decode<Entries>(text)
-  sort_out(entries.drawings)
+  found =
+    json.try_decode<Gallery>(text) else sort_out((try json.try_decode<Entries>(text)).drawings)
+  Gallery { ..found, cards: told_apart(found.cards) }
 }
 
 fn sort_out(entries: [RawJson]) -> Gallery {
-  claim result.drawings == entries.filter_map(drawing_in)
-  claim result.unreadable == entries.filter(entry => drawing_in(entry) is none)
+  claim result.cards == entries.filter_map(card_in)
+  claim result.unreadable == entries.filter(entry => card_in(entry) is none)
 
   var gallery = Gallery {}
   for entry in entries {
-    if drawing_in(entry) is some(drawing) {
-      gallery.drawings.push(drawing)
+    if card_in(entry) is some(card) {
+      gallery.cards.push(card)
     } else {
       gallery.unreadable.push(entry)
     }
@@ -39,50 +40,84 @@ fn sort_out(entries: [RawJson]) -> Gallery {
   gallery
 }
 
-fn drawing_in(entry: RawJson) -> Drawing? { json.try_decode<Drawing>(entry.text()) }
+fn card_in(entry: RawJson) -> Card? { json.try_decode<Card>(entry.text()) }
 
 pub fn to_text(gallery: Gallery) -> Text {
-  readable = gallery.drawings.map(drawing => json.encode_raw(drawing))
+  readable = gallery.cards.map(card => json.encode_raw(card))
   json.encode(Entries { drawings: readable + gallery.unreadable })
 }
 
-pub fn Gallery.keep(edit self, drawing: Drawing) {
-  claim @drawings.has(drawing)
+pub fn Gallery.has(self, id: Id) -> Bool { @cards.any(card => card.id() == id) }
 
-  // Saving one drawing never loses another, and saving it twice doesn't hang it twice.
-  claim every other in old @drawings { @drawings.has(other) }
-  claim if (old @drawings).has(drawing) { identical(self, old self) }
-  claim if not (old @drawings).has(drawing) { @drawings == [drawing] + old @drawings }
-
-  if not @drawings.has(drawing) { @drawings.insert(0, drawing) }
+pub fn Gallery.shows(self, drawing: Drawing) -> Bool {
+  @cards.any(card => card.drawing() == drawing)
 }
 
-pub fn Gallery.remove(edit self, drawing: Drawing) {
-  claim not @drawings.has(drawing)
-  claim every other in old @drawings { other == drawing or @drawings.has(other) }
-  claim @drawings == (old @drawings).filter(other => other != drawing)
+// Saving a drawing twice doesn't hang it twice, and saving a new one doesn't replace another.
+pub fn Gallery.id_to_keep(self, drawing: Drawing) -> Id {
+  claim if @shows(drawing) {
+    any card in @cards { card.id() == result and card.drawing() == drawing }
+  } else {
+    not @has(result) and result.first == drawing
+  }
 
-  @drawings.retain(other => other != drawing)
+  @cards.first_where(card => card.drawing() == drawing)?.id() else free_id(drawing, id => @has(id))
 }
 
-// Takes back the deletion of a drawing that had this many older ones.
-pub fn Gallery.put_back(edit self, drawing: Drawing, older: Size) {
-  claim @drawings.has(drawing)
-  claim every other in old @drawings { @drawings.has(other) }
-  claim if (old @drawings).has(drawing) { identical(self, old self) }
+// A deleted card's drawing may have been saved again, and its id may have gone to another. The
+// twins are the other cards that had its swings when it was deleted.
+pub fn Gallery.id_to_put_back(self, deleted: Card, twins: [Id]) -> Id {
+  claim result.first.swings == deleted.swings
+  claim not @has(result) or any card in @cards {
+    card.id() == result and card.drawing() == deleted.drawing() and not twins.has(result)
+  }
+
+  drawing = deleted.drawing()
+  for card in @cards {
+    if card.drawing() == drawing and not twins.has(card.id()) { return card.id() }
+  }
+
+  if @has(deleted.id()) { free_id(drawing, id => @has(id)) } else { deleted.id() }
+}
+
+pub fn Gallery.keep(edit self, card: Card) {
+  claim @has(card.id())
+
+  // Saving one drawing never loses another.
+  claim every other in old @cards { @cards.has(other) }
+  claim if (old self).has(card.id()) { identical(self, old self) }
+  claim if not (old self).has(card.id()) { @cards == [card] + old @cards }
+
+  if not @has(card.id()) { @cards.insert(0, card) }
+}
+
+pub fn Gallery.remove(edit self, id: Id) {
+  claim not @has(id)
+  claim every other in old @cards { other.id() == id or @cards.has(other) }
+  claim @cards == (old @cards).filter(other => other.id() != id)
+
+  @cards.retain(other => other.id() != id)
+}
+
+// Takes back the deletion of a card that had this many older ones.
+pub fn Gallery.put_back(edit self, card: Card, older: Size) {
+  claim @has(card.id())
+  claim every other in old @cards { @cards.has(other) }
+  claim if (old self).has(card.id()) { identical(self, old self) }
 
   // Older ones may have been deleted since.
-  if not @drawings.has(drawing) { @drawings.insert(max(@drawings.size - older, 0), drawing) }
+  if not @has(card.id()) { @cards.insert(max(@cards.size - older, 0), card) }
 }
 
-// Putting a drawing back leaves the gallery as if it had never been deleted, even if others have
-// been saved since.
-pub fn is_put_back(newer: [Drawing], drawing: Drawing, older: [Drawing]) -> Bool {
-  require not newer.has(drawing) and not older.has(drawing)
+// Putting a card back leaves the gallery as if it had never been deleted, even if others have been
+// saved since.
+pub fn is_put_back(newer: [Card], card: Card, older: [Card]) -> Bool {
+  require newer.all(other => other.id() != card.id())
+    and older.all(other => other.id() != card.id())
 
   claim result
 
-  var gallery = Gallery { drawings: newer + older }
-  gallery.put_back(drawing, older.size)
-  gallery.drawings == newer + [drawing] + older
+  var gallery = Gallery { cards: newer + older }
+  gallery.put_back(card, older.size)
+  gallery.cards == newer + [card] + older
 }

@@ -71,7 +71,7 @@ fn change_gallery(note_change: fn()) {
 fn drop_done() { @backlog.drop_done(@stored.value) }
 
 pub fn save() {
-  change_gallery(() => @backlog.add(@shown.id_to_keep(@current), :keep))
+  change_gallery(() => @backlog.keep(@current, @stored.value))
 }
 
 pub action delete(card: Card) {

@@ -1,18 +1,20 @@
 // The changes that a tab has made to the gallery, and that the browser hasn't stored yet.
 import ./card { Card, Id }
+import ./drawing { Drawing }
 import ./gallery { Gallery }
 import ./lamp { Lamp }
 
 pub type Change = keep | remove | put_back(lamp: Lamp, older: Size)
 
-// It has the latest change to each card, in the order that they were made. It holds no copy of
-// the gallery, which would undo what other tabs have done since.
-pub type Backlog { changes: Map<Id, Change> }
+// It has the latest change to each card, in the order that they were made, and the latest lamp that
+// was chosen for each. It holds no copy of the gallery, which would undo what other tabs have done
+// since.
+pub type Backlog { changes: Map<Id, Change>, lamps: Map<Id, Lamp> }
 
 pub fn Backlog.new() -> Backlog {
-  claim result.changes.is_empty()
+  claim result.changes.is_empty() and result.lamps.is_empty()
 
-  Backlog { changes: Map() }
+  Backlog { changes: Map(), lamps: Map() }
 }
 
 pub fn Backlog.add(edit self, id: Id, change: Change) {
@@ -20,8 +22,28 @@ pub fn Backlog.add(edit self, id: Id, change: Change) {
     @changes.get(other) == if other == id { some(change) } else { (old @changes).get(other) }
   }
 
+  claim identical(@lamps, old @lamps)
+
   @changes.retain((other, _) => other != id)
   @changes[id] = change
+}
+
+pub fn Backlog.relight(edit self, id: Id, lamp: Lamp) {
+  claim identical(@changes, old @changes)
+  claim every other: Id {
+    @lamps.get(other) == if other == id { some(lamp) } else { (old @lamps).get(other) }
+  }
+
+  @lamps[id] = lamp
+}
+
+// The id may be that of a stored card under another lamp, which is waiting to be deleted.
+pub fn Backlog.keep(edit self, drawing: Drawing, stored: Gallery) {
+  claim @applied_to(stored).shows(drawing)
+
+  id = @applied_to(stored).id_to_keep(drawing)
+  @add(id, :keep)
+  @relight(id, drawing.lamp)
 }
 
 // A change that has been stored is over, whichever tab stored it. If it were made again later, it
@@ -32,7 +54,23 @@ pub fn Backlog.drop_done(edit self, stored: Gallery) {
     @changes.has(id) == (stored.has(id) == (change == :remove))
   }
 
+  // A lamp waits until it's stored, unless its card is neither stored nor waiting to be.
+  claim every id, lamp in @lamps { (old @lamps).get(id) == lamp }
+  claim every id, lamp in old @lamps {
+    @lamps.has(id)
+      == if stored.has(id) {
+        any card in stored.cards { card.id() == id and card.lamp != lamp }
+      } else {
+        @changes.has(id)
+      }
+  }
+
   @changes.retain((id, change) => stored.has(id) == (change == :remove))
+  @lamps.retain((id, lamp) => if stored.has(id) {
+    stored.cards.any(card => card.id() == id and card.lamp != lamp)
+  } else {
+    @changes.has(id)
+  })
 }
 
 pub fn Backlog.applied_to(self, stored: Gallery) -> Gallery {
@@ -43,6 +81,22 @@ pub fn Backlog.applied_to(self, stored: Gallery) -> Gallery {
 
   claim result.unreadable == stored.unreadable
 
+  // A chosen lamp goes to its own card, and every other stored card keeps the lamp that it has.
+  claim every card in result.cards {
+    if @lamps.get(card.id()) is some(lamp) {
+      card.lamp == lamp
+    } else {
+      stored.cards.has(card) or not stored.has(card.id())
+    }
+  }
+
+  // Lamps alone move no card and no grain.
+  claim if @changes.is_empty() {
+    result.cards.size == stored.cards.size and every at, card in result.cards {
+      card.id() == stored.cards[at].id() and card.swings == stored.cards[at].swings
+    }
+  }
+
   var gallery = copy stored
   for id, change in @changes {
     match change {
@@ -51,6 +105,8 @@ pub fn Backlog.applied_to(self, stored: Gallery) -> Gallery {
       :put_back(lamp, older) => gallery.put_back(Card(id, lamp), older)
     }
   }
+
+  for id, lamp in @lamps { gallery.relight(id, lamp) }
 
   gallery
 }

@@ -2,6 +2,7 @@
 import json { Json, RawJson }
 import ./card { Card, Id, free_id, told_apart }
 import ./drawing { Drawing }
+import ./lamp { Lamp }
 
 // What can't be read is kept as it was written, since a later version may understand it.
 pub data Gallery { cards: List<Card> = [], unreadable: List<RawJson> = [] }
@@ -97,6 +98,19 @@ pub fn Gallery.remove(edit self, id: Id) {
   claim @cards == (old @cards).filter(other => other.id() != id)
 
   @cards.retain(other => other.id() != id)
+}
+
+pub fn Gallery.relight(edit self, id: Id, lamp: Lamp) {
+  claim @cards.size == (old @cards).size and @unreadable == old @unreadable
+  claim every at, was in old @cards {
+    @cards[at].id() == was.id()
+      and @cards[at].swings == was.swings
+      and @cards[at].lamp == if was.id() == id { lamp } else { was.lamp }
+  }
+
+  for edit card in @cards {
+    if card.id() == id { card = Card(id, lamp) }
+  }
 }
 
 // Takes back the deletion of a card that had this many older ones.

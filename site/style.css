@@ -55,6 +55,14 @@ main > [role="tabpanel"] { height: 100%; margin: 0; padding: 0 }
 
 .panel p { margin: 0 }
 
+.bulb {
+  width: 0.65rem;
+  height: 0.65rem;
+  border-radius: 50%;
+  background: var(--glow);
+  box-shadow: 0 0 6px var(--glow);
+}
+
 @media (width >= 46rem) {
   .panel.crowded { gap: 0.6rem; padding-block: 0.9rem 0.6rem }
 }

@@ -35,6 +35,15 @@ canvas {
   small { display: block }
 }
 
+.bulbs {
+  display: flex;
+  gap: 0.15rem;
+  margin-top: 0.25rem;
+
+  button { border-radius: 50% }
+  [aria-pressed="true"] .bulb { outline: 2px solid #ffe9c2; outline-offset: 3px }
+}
+
 .unreadable { margin: 0 0 1.5rem }
 
 .more { display: flex; margin: 2rem auto 0 }

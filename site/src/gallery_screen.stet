@@ -5,6 +5,7 @@ import ./play
 import ./rules/card { Card }
 import ./rules/drawing { Drawing }
 import ./rules/glass
+import ./rules/lamp { Lamp }
 import ./sharing
 import ./studio
 
@@ -45,13 +46,7 @@ view CardView(card: Card, name: Str) {
   drawing = card.drawing()
 
   <li style.--glow={drawing.lamp.glow}>
-    <canvas
-      width={glass.width}
-      height={glass.height}
-      role="img"
-      aria-label={name}
-      on.mount={await develop(element, drawing)}
-    ></canvas>
+    <Picture drawing={drawing} name={name}/>
     <div class="caption">
       <p>{name}<small class="muted">{drawing.caption()}</small></p>
       <Tool icon={icons.play} label="Pour it again" on.press={studio.open(drawing)}/>
@@ -59,16 +54,45 @@ view CardView(card: Card, name: Str) {
       <Tool icon={icons.download} label="Download a picture" on.press={sharing.download(drawing)}/>
       <Tool icon={icons.trash_2} label="Delete" on.press={studio.delete(card)}/>
     </div>
+    <div class="bulbs" role="group" aria-label="Lamp for {name}">
+      for lamp in Lamp.all {
+        <button
+          class="ghost icon"
+          aria-label={lamp.label}
+          aria-pressed={card.lamp == lamp}
+          data-tip={lamp.label}
+          on.click={studio.relight(card, lamp)}
+        >
+          <span class="bulb" style.--glow={lamp.glow}></span>
+        </button>
+      }
+    </div>
   </li>
+}
+
+// A new lamp's picture is painted over the old one, so the card is never blank in between.
+view Picture(drawing: Drawing, name: Str) {
+  var pen: CanvasRenderingContext2D? = none
+
+  task develop {
+    run while @pen is not none
+    restart on drawing
+
+    image = await sharing.image_of(drawing)
+    if @pen is some(pen) { pen.put_image_data(image, 0, 0) }
+  }
+
+  <canvas
+    width={glass.width}
+    height={glass.height}
+    role="img"
+    aria-label={name}
+    on.mount={@pen = element.get_context("2d")}
+  ></canvas>
 }
 
 view Tool(icon: icons.Drawing, label: Str, on.press) {
   <button class="ghost icon" aria-label={label} data-tip={label} on.click={on.press()}>
     <Icon name={icon}/>
   </button>
-}
-
-fn develop(canvas: HTMLCanvasElement, drawing: Drawing) {
-  image = await sharing.image_of(drawing)
-  if canvas.get_context("2d") is some(pen) { pen.put_image_data(image, 0, 0) }
 }

@@ -98,6 +98,19 @@ pub fn captions(tab: BrowserTab) -> List<Text> {
   tab.texts(css(".caption small"))
 }
 
+// One of the bulbs on the card of the drawing that has this number.
+pub fn bulb(number: Int, lamp: Str) -> Text {
+  css("[aria-label='Lamp for Drawing {number}'] [aria-label='{lamp}']")
+}
+
+// The lamp that's marked on each card.
+pub fn lamps(tab: BrowserTab) -> List<Text> {
+  tab.click("Gallery")
+  List.filled_by(tab.count(css(".gallery li")), i => {
+    tab.name_of(css(".gallery li:nth-child({i + 1}) [aria-pressed='true']"))
+  })
+}
+
 // Opens one of the first twelve puzzles, whether or not it's solved.
 pub fn open_puzzle(tab: BrowserTab, number: Int) {
   tab.click("Puzzles")

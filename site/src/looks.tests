@@ -82,3 +82,21 @@ test "nothing overlaps or is cut off on a phone" {
     expect_to_fit(tab, BoundingBox { x: 0, y: 0, width: F64(width), height: 2000 })
   }
 }
+
+test "nothing on a gallery's card overlaps or is cut off on a phone" {
+  set_time_limit(3m)
+  tab = open_in_window(390, 2000, has_touch: each(false, true))
+  tab.visit("/?drawing=rose{"_60.310.0.0.240.500".repeat(12)}")
+  for button in ["Skip to the end", "Save", "Gallery"] { tab.click(button) }
+  for width in [430, 390, 360, 320] {
+    tab.resize(width, 2000)
+    card = tab.bounding_box(css(".gallery li"))
+    boxes = tab.bounding_boxes(css(".gallery li :is(canvas, p, button)"))
+    expect boxes.size == 10 and not tab.overflows_horizontally(css(".caption p"))
+    expect is_inside(card, BoundingBox { x: 0, y: 0, width: F64(width), height: 2000 })
+    for i, box in boxes {
+      expect is_inside(box, card)
+      for earlier in boxes[..i] { expect not box.overlaps(earlier) }
+    }
+  }
+}

@@ -7,6 +7,7 @@ import ./rules/backlog { Backlog }
 import ./rules/card { Card }
 import ./rules/drawing { Drawing }
 import ./rules/gallery { Gallery }
+import ./rules/lamp { Lamp }
 
 var backlog = Backlog()
 
@@ -72,6 +73,12 @@ fn drop_done() { @backlog.drop_done(@stored.value) }
 
 pub fn save() {
   change_gallery(() => @backlog.keep(@current, @stored.value))
+}
+
+pub fn relight(card: Card, lamp: Lamp) {
+  if lamp == card.lamp { return }
+
+  change_gallery(() => @backlog.relight(card.id(), lamp))
 }
 
 pub action delete(card: Card) {

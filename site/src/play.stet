@@ -76,6 +76,11 @@ pub fn set_aim(release: Release) { @aim = release }
 
 pub fn set_lamp(chosen: Lamp) { @lamp = chosen }
 
+// The free table is out of sight while the gallery is open.
+pub fn set_parked_free_lamp(chosen: Lamp) {
+  if edit @parked.get(:free) is some(free) { free.lamp = chosen }
+}
+
 pub fn start_over(release: Release) {
   @bench.sweep()
   @aim = release

@@ -1,6 +1,8 @@
 // A drawing's lamp is chosen on its card.
 import test_tabs { BrowserTab, becomes_true, css, role, wait }
-import ./helpers { bulb, captions, color, lamps, open_gallery, open_page, says_save_failed, tally }
+import ./helpers {
+  bulb, captions, color, is_sandy, lamps, open_gallery, open_page, pour, says_save_failed, tally,
+}
 
 with test_tabs
 
@@ -148,4 +150,72 @@ test "a lamp that couldn't be saved shows in its own tab, and is stored with its
   for tab in [first, second] {
     expect lamps(tab) == ["Moon", "Jade", "Amber"] and not says_save_failed(tab)
   }
+}
+
+// Goes to the free table, and gives its lamp.
+fn table_lamp(tab: BrowserTab) -> Text {
+  tab.click("Free drawing")
+  wait(1s)
+  tab.texts(css(".lamps [aria-pressed='true']")).join("")
+}
+
+fn pour_again(tab: BrowserTab, place: Int) {
+  tab.click("Gallery")
+  tab.click(css("li:nth-child({place}) [aria-label='Pour it again']"))
+}
+
+test "the free table's lamp changes with its own drawing's, and it's still called saved" {
+  set_time_limit(2m)
+  tab = open_gallery(codes)
+  tab.click("Free drawing")
+  for _ in 0..3 { pour(tab, [0, 300, 0, 0, 0]) }
+  expect lamps(tab) == ["Amber", "Rose", "Amber", "Amber"]
+  tab.click(bulb(4, "Rose"))
+  tab.click(bulb(1, "Moon"))
+  expect table_lamp(tab) == "Rose" and tab.has_text(css(".panel"), "Finished and saved.")
+  expect tally(tab) == [0, 600_000, 0] and is_sandy(tab, -150.0, 0.0)
+  expect color(tab, 340.0, 240.0).b > color(tab, 340.0, 240.0).g
+  tab.reload()
+  expect tab.browser_messages().is_empty() and lamps(tab) == ["Rose", "Rose", "Amber", "Moon"]
+}
+
+test "a drawing that's only half poured again takes its card's new lamp too" {
+  tab = open_gallery(codes)
+  pour_again(tab, 1)
+  wait(3s)
+  tab.click("Gallery")
+  tab.click(bulb(3, "Jade"))
+  expect table_lamp(tab) == "Jade"
+  tab.click("Skip to the end")
+  expect tally(tab) == [350_000, 201_168, 48_832] and tab.is_disabled("Saved")
+}
+
+test "a table with another lamp, with more swings or in another tab is left alone" {
+  set_time_limit(2m)
+  tab = open_gallery(codes)
+  pour_again(tab, 3)
+  tab.click("Skip to the end")
+  difference = each("lamp", "swing", "tab")
+  if difference == "lamp" { tab.click("Moon") }
+  if difference == "swing" { pour(tab, [0, 0, 230, 0, 0]) }
+  before = (table_lamp(tab), tally(tab))
+  chooser = if difference == "tab" { open_page() } else { tab }
+  chooser.click("Gallery")
+  chooser.click(bulb(1, "Jade"))
+  expect (table_lamp(tab), tally(tab)) == before and tab.is_enabled("Save")
+  tab.click("Save")
+  expect lamps(tab) == [before.0, "Rose", "Amber", "Jade"]
+}
+
+test "the table isn't called saved until its new lamp is stored, which Save sees to" {
+  tab = open_gallery(codes)
+  pour_again(tab, 2)
+  tab.click("Skip to the end")
+  tab.click("Gallery")
+  tab.set_storage_full(true)
+  tab.click(bulb(2, "Jade"))
+  tab.set_storage_full(false)
+  expect table_lamp(tab) == "Jade" and tab.is_enabled("Save")
+  tab.click("Save")
+  expect tab.is_disabled("Saved") and lamps(open_page()) == ["Rose", "Jade", "Amber"]
 }

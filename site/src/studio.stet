@@ -78,6 +78,7 @@ pub fn save() {
 pub fn relight(card: Card, lamp: Lamp) {
   if lamp == card.lamp { return }
 
+  if play.free_drawing == card.drawing() { play.set_parked_free_lamp(lamp) }
   change_gallery(() => @backlog.relight(card.id(), lamp))
 }
 

@@ -39,7 +39,12 @@ pub fn Backlog.relight(edit self, id: Id, lamp: Lamp) {
 
 // The id may be that of a stored card under another lamp, which is waiting to be deleted.
 pub fn Backlog.keep(edit self, drawing: Drawing, stored: Gallery) {
-  claim @applied_to(stored).shows(drawing)
+  claim if @applied_to(stored) returns shown { shown.shows(drawing) }
+  claim if (old self).applied_to(stored) returns before {
+    if @applied_to(stored) returns after {
+      every card in before.cards { after.has(card.id()) }
+    }
+  }
 
   id = @applied_to(stored).id_to_keep(drawing)
   @add(id, :keep)
@@ -99,6 +104,11 @@ pub fn Backlog.applied_to(self, stored: Gallery) -> Gallery {
 
   var gallery = copy stored
   for id, change in @changes {
+    invariant every card in gallery.cards { stored.cards.has(card) or not stored.has(card.id()) }
+    invariant every card in stored.cards {
+      gallery.cards.has(card) or (@changes.has(card.id()) and not _rest.has(card.id()))
+    }
+
     match change {
       :keep => gallery.keep(Card(id, id.first.lamp))
       :remove => gallery.remove(id)
@@ -106,7 +116,20 @@ pub fn Backlog.applied_to(self, stored: Gallery) -> Gallery {
     }
   }
 
-  for id, lamp in @lamps { gallery.relight(id, lamp) }
+  spec unlit = gallery.cards
+  for id, lamp in @lamps {
+    invariant gallery.cards.size == unlit.size
+    invariant every at, card in gallery.cards {
+      card.id() == unlit[at].id()
+        and if @lamps.has(card.id()) and not _rest.has(card.id()) {
+          @lamps.get(card.id()) == card.lamp
+        } else {
+          card == unlit[at]
+        }
+    }
+
+    gallery.relight(id, lamp)
+  }
 
   gallery
 }

@@ -31,8 +31,19 @@ pub fn Card.id(self) -> Id {
 
 pub fn Card.drawing(self) -> Drawing { Drawing { swings: @swings, lamp: @lamp } }
 
-pub fn free_id(first: Drawing, is_taken: fn(Id) -> Bool) -> Id {
-  var id = Id { first }
+// Whatever lamp a card is given, pouring it lays every grain where it lay before.
+pub fn keeps_its_sand(card: Card, lamp: Lamp) -> Bool {
+  claim result
+
+  var before = card.drawing().lined_up(), after = Card(card.id(), lamp).drawing().lined_up()
+  before.finish()
+  after.finish()
+  proof bench.swings_decide_the_sand(before, after)
+  before.sand == after.sand
+}
+
+pub fn free_id(first: Drawing, is_taken: fn(Id) -> Bool, from: Size = 0) -> Id {
+  var id = Id { first, serial: from }
   while is_taken(id) { id.serial += 1 }
   id
 }
@@ -47,8 +58,18 @@ pub fn told_apart(take cards: List<Card>) -> List<Card> {
 
   var distinct = List<Card>(), taken = Set<Id>()
   for card in take cards {
+    invariant every kept in distinct { taken.has(kept.id()) }
+    invariant every at, kept in distinct {
+      every earlier in distinct[..at] { earlier.id() != kept.id() }
+    }
+
     var id = card.id()
-    if taken.has(id) { id = free_id(card.drawing(), other => taken.has(other)) }
+
+    // Counting from its place keeps this quick, however many are alike.
+    if taken.has(id) {
+      id = free_id(card.drawing(), other => taken.has(other), from: distinct.size)
+    }
+
     distinct.push(Card(id, card.lamp))
     taken.add(id)
   }

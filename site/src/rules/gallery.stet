@@ -103,9 +103,12 @@ pub fn Gallery.remove(edit self, id: Id) {
 pub fn Gallery.relight(edit self, id: Id, lamp: Lamp) {
   claim @cards.size == (old @cards).size and @unreadable == old @unreadable
   claim every at, was in old @cards {
-    @cards[at].id() == was.id()
-      and @cards[at].swings == was.swings
-      and @cards[at].lamp == if was.id() == id { lamp } else { was.lamp }
+    now = @cards[at]
+    if was.id() == id {
+      now.id() == id and now.swings == was.swings and now.lamp == lamp
+    } else {
+      now == was
+    }
   }
 
   for edit card in @cards {

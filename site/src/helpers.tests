@@ -127,6 +127,14 @@ pub fn solved(tab: BrowserTab) -> List<Text> {
 
 pub fn says_save_failed(tab: BrowserTab) -> Bool { tab.has_text(css("body"), "couldn't be saved") }
 
+pub fn dismiss_notice(tab: BrowserTab) { tab.click(css("[role=alert] button", text: "Dismiss")) }
+
+pub fn asks_before_leaving(tab: BrowserTab) -> Bool {
+  before = tab.browser_messages()
+  tab.reload()
+  tab.browser_messages() == before + ["Leave site?"]
+}
+
 // The puzzle's tries, from the top.
 pub fn listed(tab: BrowserTab) -> List<Text> { tab.texts(css(".tries li")) }
 

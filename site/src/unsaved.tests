@@ -1,7 +1,7 @@
 // A drawing that isn't in the gallery is never lost without a word, however it came to be unsaved.
 import json
 import test_tabs { BrowserTab, css, open_blank_tab, wait }
-import ./helpers { drag, gallery_text, open_page, pour }
+import ./helpers { asks_before_leaving, drag, gallery_text, open_page, pour }
 import ./rules/drawing { Drawing }
 import ./rules/gallery { Gallery }
 
@@ -81,11 +81,6 @@ test "whatever clears the glass offers to put back the whole of an unsaved drawi
   wait(1s)
   tab.click("Save")
   expect newest_saved(tab) == unsaved.code()
-}
-
-fn asks_before_leaving(tab: BrowserTab) -> Bool {
-  tab.reload()
-  tab.browser_messages() == ["Leave site?"]
 }
 
 test "the browser asks before any unsaved drawing is left, in or out of sight" {

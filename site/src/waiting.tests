@@ -1,9 +1,12 @@
 // Each solution and change to the gallery is stored, or the page says that it isn't.
-import test_tabs { BrowserTab, wait }
+import random
+import test_tabs { BrowserTab, css, wait }
 import ./helpers {
   asks_before_leaving, bulb, dismiss_notice, lamps, open_gallery, open_page, open_puzzle, pour,
-  solved,
+  says_save_failed, solved,
 }
+import ./rules/lamp { Lamp }
+import ./rules/levels
 
 with test_tabs
 
@@ -63,3 +66,65 @@ test "the gallery says that changes aren't saved, until they are" {
   expect not says_changes_wait(tab) and not asks_before_leaving(tab)
   expect lamps(tab) == ["Amber", "Jade", "Jade"]
 }
+
+type Step = solve | hint | save | relight | delete | keep_it
+
+// `choice` picks the puzzle, the card or the lamp.
+fn take_step(tab: BrowserTab, step: Step, choice: Int) {
+  (puzzle, cards) = (1 + choice % 4, lamps(tab).size)
+  match step {
+    :solve => {
+      open_puzzle(tab, puzzle)
+      aim = levels.level(puzzle).release
+      pour(tab, [aim.knot, aim.pull_x, aim.pull_y, aim.flick_x, aim.flick_y])
+    }
+    :hint => {
+      open_puzzle(tab, puzzle)
+      tab.click("Hint: knot")
+    }
+    :save => {
+      for button in ["Free drawing", "Release"] { tab.click(button) }
+      wait(1s)
+      for button in ["Catch", "Save"] {
+        if tab.is_visible(button) { tab.click(button) }
+      }
+    }
+    :relight => if cards > 0 {
+      tab.click(bulb(1 + choice % cards, Lamp.all[choice / 3].label))
+    }
+    :delete => if cards > 0 {
+      tab.click(css("li:nth-child({1 + choice % cards}) [aria-label='Delete']"))
+    }
+    :keep_it => if tab.count("Keep it") == 1 { tab.click("Keep it") }
+  }
+}
+
+// The onlooker changes nothing, so it shows just what's stored.
+test "whatever two tabs do, each says that something isn't saved just when it isn't" {
+  set_time_limit(5m)
+  var rng = random.new(each(1, 2))
+  tabs = [open_gallery(three_drawings), open_page()]
+  onlooker = open_page()
+  var plan = List.filled_by(3 * Step.all.size, i => Step.all[i % Step.all.size])
+  rng.shuffle(edit plan)
+  for step in plan {
+    actor = tabs[rng.below(2)]
+    actor.set_storage_full(rng.below(3) > 0)
+    take_step(actor, step, rng.below(12))
+    for tab in tabs {
+      if says_save_failed(tab) { dismiss_notice(tab) }
+      expect says_solutions_wait(tab) == (solved(tab) != solved(onlooker))
+      expect says_changes_wait(tab) == (cards_of(tab) != cards_of(onlooker))
+    }
+  }
+
+  for tab in tabs {
+    // An unsaved drawing on the table would be another reason to ask.
+    tab.click("Free drawing")
+    if tab.is_enabled("Sweep") { tab.click("Sweep") }
+    is_waiting = says_solutions_wait(tab) or says_changes_wait(tab)
+    expect asks_before_leaving(tab) == is_waiting
+  }
+}
+
+fn cards_of(tab: BrowserTab) -> List<Text> { lamps(tab) + tab.texts(css(".caption small")) }

@@ -55,6 +55,8 @@ main > [role="tabpanel"] { height: 100%; margin: 0; padding: 0 }
 
 .panel p { margin: 0 }
 
+.unsaved { color: #ff9d94 }
+
 .bulb {
   width: 0.65rem;
   height: 0.65rem;

@@ -16,6 +16,9 @@ pub view GalleryScreen() {
   var most_shown = page_size
 
   <div class="gallery" tabindex="-1">
+    if studio.has_unsaved_changes {
+      <p class="unsaved" role="status">"Some changes aren't saved yet."</p>
+    }
     if studio.unreadable_count > 0 {
       <p class="unreadable muted">
         "{studio.unreadable_count.with_noun("drawing", "drawings")} can't be read."

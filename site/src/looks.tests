@@ -6,7 +6,7 @@ with test_tabs
 
 const parts = [
   ".stage canvas", ".picker", "hgroup", ".count", ".gain", ".outcome", ".hint", ".swing-buttons",
-  ".knot", ".sliders", ".tally", ".tries li", ".toast",
+  ".knot", ".sliders", ".tally", ".tries li", ".toast", ".unsaved",
 ]
 
 fn is_inside(inner: BoundingBox, outer: BoundingBox) -> Bool {
@@ -69,6 +69,19 @@ test "every puzzle's panel fits at 1280 by 800, with a hint's words in it" {
     tab.click("Hint: knot")
     expect_to_fit(tab, laptop)
   }
+}
+
+test "the longest panel still fits at 1280 by 800 while a solution isn't saved" {
+  set_time_limit(2m)
+  tab = open_in_window(1280, 800, has_touch: each(false, true))
+  tab.set_storage_full(true)
+  open_puzzle(tab, 1)
+  pour(tab, [0, 270, -130, 0, 0])
+  open_puzzle(tab, 12)
+  pour(tab, [0, 0, -60, 0, 0])
+  for hint in ["knot", "pull"] { tab.click("Hint: {hint}") }
+  expect tab.is_visible("Some solutions aren't saved yet.")
+  expect_to_fit(tab, laptop)
 }
 
 test "nothing overlaps or is cut off on a phone" {

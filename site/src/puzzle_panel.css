@@ -82,6 +82,9 @@ li {
   &.solved p { font: 1.3rem var(--font-heading) }
 }
 
+/* It's tucked in, since a laptop's window has little room to spare. */
+p.unsaved { margin-block: -0.2rem; font-size: 0.85rem; line-height: 1 }
+
 .hint { min-height: 1.25em; color: #f0a648; font-size: 0.85rem; line-height: 1.25 }
 
 @media (pointer: coarse) {

@@ -14,6 +14,9 @@ pub view PuzzlePanel() {
   <Heading/>
   <Patches/>
   <Outcome/>
+  if quest.has_unsaved_solutions {
+    <p class="unsaved" role="status">"Some solutions aren't saved yet."</p>
+  }
   <p class="hint" role="status">
     if quest.latest_hint is some(hint) { {hint_words(hint)} }
   </p>

@@ -1,4 +1,5 @@
 // The puzzle that's being played, and the record of those that have been solved.
+import router
 import storage
 import widgets/toasts
 import ./play
@@ -14,6 +15,7 @@ import ./rules/score { Percent, score_of }
 live stored = storage.slot("progress", Progress {}, from_text: progress.from_text)
 live saved = storage.slot("progress", Progress {})
 pub live record = @stored.value.merged(@saved.value)
+pub live has_unsaved_solutions = @record.best != @stored.value.best
 
 pub var number: Number = @record.first_unsolved()
 
@@ -84,6 +86,13 @@ fn change_record(make_change: fn(edit Progress)) {
   var changed = copy @record
   make_change(edit changed)
   @saved.set(changed)
+  @stored.read_again()
+}
+
+task ask_before_leaving {
+  run while @has_unsaved_solutions
+
+  await router.ask_before_leaving("Leave without saving your solutions?")
 }
 
 // Until a hint is stored, another tab or a reload would forget it, so it can't wait for a later

@@ -22,6 +22,7 @@ live saved =
 live shown = @backlog.applied_to(@stored.value)
 pub live cards = @shown.cards
 pub live unreadable_count = @shown.unreadable.size
+pub live has_unsaved_changes = @cards != @stored.value.cards
 
 // A swing that's under way isn't part of the drawing until it ends.
 live current = Drawing { swings: play.bench.done, lamp: play.lamp }
@@ -53,9 +54,8 @@ task report_unreadable {
 live has_unsaved_table =
   play.free_drawing is some(drawn) and not drawn.swings.is_empty() and not @shown.shows(drawn)
 
-// After a failed save, the gallery shows a drawing that the browser hasn't kept.
 task ask_before_leaving {
-  run while @has_unsaved_table or @saved.has_failed
+  run while @has_unsaved_table or @has_unsaved_changes
 
   await router.ask_before_leaving("Leave without saving your drawing?")
 }

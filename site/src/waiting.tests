@@ -128,3 +128,26 @@ test "whatever two tabs do, each says that something isn't saved just when it is
 }
 
 fn cards_of(tab: BrowserTab) -> List<Text> { lamps(tab) + tab.texts(css(".caption small")) }
+
+test "the gallery's line goes when a change is undone, and stays for a last card's deletion" {
+  tab = open_gallery(["amber_0.9.0.0.0.1"])
+  tab.set_storage_full(true)
+  tab.click("Delete")
+  expect tab.is_visible("No drawings yet") and says_changes_wait(tab)
+  tab.click("Keep it")
+  expect not says_changes_wait(tab)
+  tab.click(bulb(1, "Jade"))
+  expect says_changes_wait(tab)
+  tab.click(bulb(1, "Amber"))
+  expect not says_changes_wait(tab) and not asks_before_leaving(tab)
+}
+
+test "the gallery's line is in sight from its last card" {
+  tab = open_gallery(List.filled_by(12, i => "amber_0.9.0.0.0.{i + 1}"))
+  (width, height) = each((1280, 800), (375, 553))
+  tab.resize(width, height)
+  tab.set_storage_full(true)
+  tab.click(bulb(1, "Jade"))
+  expect tab.bounding_box(css("li:first-child")).y < 0.0
+  expect 0.0 <= tab.bounding_box(css(".unsaved")).y < 200.0
+}

@@ -161,3 +161,8 @@ pub fn open_after_near_misses() -> BrowserTab {
   for aim in near_misses { pour(tab, aim) }
   tab
 }
+
+// Deletes the card at this place in the gallery, where the top one is 1.
+pub fn delete(tab: BrowserTab, place: Int) {
+  tab.click(css("li:nth-child({place}) [aria-label='Delete']"))
+}

@@ -2,7 +2,7 @@
 import random
 import test_tabs { BrowserTab, css, wait }
 import ./helpers {
-  asks_before_leaving, bulb, dismiss_notice, lamps, open_gallery, open_page, open_puzzle, pour,
+  asks_before_leaving, bulb, delete, dismiss_notice, lamps, open_gallery, open_page, open_puzzle, pour,
   says_save_failed, solved,
 }
 import ./rules/lamp { Lamp }
@@ -92,9 +92,7 @@ fn take_step(tab: BrowserTab, step: Step, choice: Int) {
     :relight => if cards > 0 {
       tab.click(bulb(1 + choice % cards, Lamp.all[choice / 3].label))
     }
-    :delete => if cards > 0 {
-      tab.click(css("li:nth-child({1 + choice % cards}) [aria-label='Delete']"))
-    }
+    :delete => if cards > 0 { delete(tab, 1 + choice % cards) }
     :keep_it => if tab.count("Keep it") == 1 { tab.click("Keep it") }
   }
 }

@@ -8,8 +8,10 @@ import ./rules/card { Card }
 import ./rules/drawing { Drawing }
 import ./rules/gallery { Gallery }
 import ./rules/lamp { Lamp }
+import ./rules/wall { Deletion, Wall }
 
 var backlog = Backlog()
+var wall = Wall()
 
 // A slot whose save has failed stops following other tabs. So `stored` is only ever read, and
 // `saved` only ever set.
@@ -83,14 +85,18 @@ pub fn relight(card: Card, lamp: Lamp) {
 pub action delete(card: Card) {
   overlap if running
 
-  older = @cards.reversed().find(card) else return
-  twins = @cards.filter(other => other.swings == card.swings and other != card).map(it => it.id())
+  deletion = @wall.take_down(card, @shown) else return
   change_gallery(() => @backlog.add(card.id(), :remove))
   if await toasts.show_with_button("The drawing was deleted.", "Keep it") {
-    change_gallery(
-      () => @backlog.add(@shown.id_to_put_back(card, twins), :put_back(card.lamp, older))
-    )
+    change_gallery(() => take_back(deletion))
+  } else {
+    @wall.close(deletion)
   }
+}
+
+fn take_back(deletion: Deletion) {
+  back = @wall.take_back(deletion, @shown, @stored.value) else return
+  @backlog.add(back.card.id(), :put_back(back.card.lamp, back.older))
 }
 
 pub fn sweep() {

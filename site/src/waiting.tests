@@ -2,8 +2,8 @@
 import random
 import test_tabs { BrowserTab, css, wait }
 import ./helpers {
-  asks_before_leaving, bulb, delete, dismiss_notice, lamps, open_gallery, open_page, open_puzzle, pour,
-  says_save_failed, solved,
+  asks_before_leaving, bulb, delete, dismiss_notice, lamps, open_gallery, open_page, open_puzzle,
+  pour, says_save_failed, solved,
 }
 import ./rules/lamp { Lamp }
 import ./rules/levels

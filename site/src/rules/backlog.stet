@@ -4,7 +4,7 @@ import ./drawing { Drawing }
 import ./gallery { Gallery }
 import ./lamp { Lamp }
 
-pub type Change = keep | remove | put_back(lamp: Lamp, older: Size)
+pub type Change = keep | remove | put_back(lamp: Lamp, older: Set<Id>)
 
 // It has the latest change to each card, in the order that they were made, and the latest lamp that
 // was chosen for each. It holds no copy of the gallery, which would undo what other tabs have done
@@ -37,7 +37,8 @@ pub fn Backlog.relight(edit self, id: Id, lamp: Lamp) {
   @lamps[id] = lamp
 }
 
-// The id may be that of a stored card under another lamp, which is waiting to be deleted.
+// Saving a drawing that's waiting to be deleted calls that off. Any other takes a new id, or it
+// would get that card's place.
 pub fn Backlog.keep(edit self, drawing: Drawing, stored: Gallery) {
   claim if @applied_to(stored) returns shown { shown.shows(drawing) }
   claim if (old self).applied_to(stored) returns before {
@@ -46,7 +47,9 @@ pub fn Backlog.keep(edit self, drawing: Drawing, stored: Gallery) {
     }
   }
 
-  id = @applied_to(stored).id_to_keep(drawing)
+  lit_otherwise =
+    stored.cards.filter(card => (@lamps.get(card.id()) else card.lamp) != drawing.lamp)
+  id = @applied_to(stored).id_to_keep(drawing, avoided: lit_otherwise.map(card => card.id()))
   @add(id, :keep)
   @relight(id, drawing.lamp)
 }

@@ -8,7 +8,7 @@ test "drawings that wait go first in their order, and one that's put back goes t
   var backlog = Backlog()
   backlog.add(under(:moon), :keep)
   backlog.add(under(:amber), :keep)
-  backlog.add(under(:jade), :put_back(:jade, 0))
+  backlog.add(under(:jade), :put_back(:jade, Set()))
   backlog.add(under(:moon), :remove)
   backlog.add(under(:moon), :keep)
   expect backlog.applied_to(gallery_of([:rose])) == gallery_of([:moon, :amber, :rose, :jade])

@@ -55,30 +55,15 @@ pub fn Gallery.shows(self, drawing: Drawing) -> Bool {
 }
 
 // Saving a drawing twice doesn't hang it twice, and saving a new one doesn't replace another.
-pub fn Gallery.id_to_keep(self, drawing: Drawing) -> Id {
+pub fn Gallery.id_to_keep(self, drawing: Drawing, avoided: [Id]) -> Id {
   claim if @shows(drawing) {
     any card in @cards { card.id() == result and card.drawing() == drawing }
   } else {
     not @has(result) and result.first == drawing
   }
 
-  @cards.first_where(card => card.drawing() == drawing)?.id() else free_id(drawing, id => @has(id))
-}
-
-// A deleted card's drawing may have been saved again, and its id may have gone to another. The
-// twins are the other cards that had its swings when it was deleted.
-pub fn Gallery.id_to_put_back(self, deleted: Card, twins: [Id]) -> Id {
-  claim result.first.swings == deleted.swings
-  claim not @has(result) or any card in @cards {
-    card.id() == result and card.drawing() == deleted.drawing() and not twins.has(result)
-  }
-
-  drawing = deleted.drawing()
-  for card in @cards {
-    if card.drawing() == drawing and not twins.has(card.id()) { return card.id() }
-  }
-
-  if @has(deleted.id()) { free_id(drawing, id => @has(id)) } else { deleted.id() }
+  @cards.first_where(card => card.drawing() == drawing)?.id()
+    else free_id(drawing, id => @has(id) or avoided.has(id))
 }
 
 pub fn Gallery.keep(edit self, card: Card) {
@@ -116,25 +101,25 @@ pub fn Gallery.relight(edit self, id: Id, lamp: Lamp) {
   }
 }
 
-// Takes back the deletion of a card that had this many older ones.
-pub fn Gallery.put_back(edit self, card: Card, older: Size) {
+// Takes back a card's deletion. It goes just ahead of the first card that's older, or else last.
+pub fn Gallery.put_back(edit self, card: Card, older: Set<Id>) {
   claim @has(card.id())
   claim every other in old @cards { @cards.has(other) }
   claim if (old self).has(card.id()) { identical(self, old self) }
 
-  // Older ones may have been deleted since.
-  if not @has(card.id()) { @cards.insert(max(@cards.size - older, 0), card) }
+  if @has(card.id()) { return }
+  @cards.insert(@cards.find_where(other => older.has(other.id())) else @cards.size, card)
 }
 
 // Putting a card back leaves the gallery as if it had never been deleted, even if others have been
-// saved since.
-pub fn is_put_back(newer: [Card], card: Card, older: [Card]) -> Bool {
-  require newer.all(other => other.id() != card.id())
-    and older.all(other => other.id() != card.id())
+// saved or deleted since.
+pub fn is_put_back(newer: [Card], card: Card, older: [Card], older_ids: Set<Id>) -> Bool {
+  require newer.all(other => other.id() != card.id() and not older_ids.has(other.id()))
+    and older.all(other => other.id() != card.id() and older_ids.has(other.id()))
 
   claim result
 
   var gallery = Gallery { cards: newer + older }
-  gallery.put_back(card, older.size)
+  gallery.put_back(card, older_ids)
   gallery.cards == newer + [card] + older
 }

@@ -1,0 +1,135 @@
+// A tab's cards together with the gaps that its deletions have left, so that those can be taken
+// back in any order.
+import ./card { Card, Id, free_id }
+import ./drawing { Drawing }
+import ./gallery { Gallery }
+
+// A deleted card's id can go to another, so a place is known by its number.
+data Place {
+  number: Size,
+  card: Card,
+  is_gap: Bool = false,
+  has_lost_id: Bool = false,
+
+  // Two places may be one drawing that was deleted and saved again, if each has the other here.
+  same_as: List<Size> = [],
+}
+
+// The places are in the gallery's order.
+pub type Wall { places: List<Place>, next_number: Size }
+
+pub type Deletion { number: Size, card: Card }
+
+// A card that's to go back, and the ids that belong behind it, whether or not they're deleted too.
+pub data Return { card: Card, older: Set<Id> }
+
+pub fn Wall.new() -> Wall { Wall { places: [], next_number: 0 } }
+
+// Leaves a gap for a card that's about to be deleted.
+pub fn Wall.take_down(edit self, card: Card, shown: Gallery) -> Deletion? {
+  @follow(shown)
+  at = try @places.find_where(place => not place.is_gap and place.card == card)
+  @places[at].is_gap = true
+  Deletion { number: @places[at].number, card }
+}
+
+// Call this once a deletion can no longer be taken back.
+pub fn Wall.close(edit self, deletion: Deletion) {
+  @places.retain(place => place.number != deletion.number)
+}
+
+// It gives none if the drawing is there already, having been saved again.
+pub fn Wall.take_back(edit self, deletion: Deletion, shown: Gallery, stored: Gallery) -> Return? {
+  claim if result is some(back) {
+    back.card.drawing() == deletion.card.drawing() and not shown.has(back.card.id())
+  } else {
+    shown.shows(deletion.card.drawing())
+  }
+
+  @follow(shown)
+  at = @places.find_where(place => place.is_left_by(deletion))
+    else panic("a deletion is taken back only once")
+  (gap, drawing) = (@places[at], deletion.card.drawing())
+  if @places.find_where(it => it.shows(drawing) and it.is_same_as(gap)) is some(other) {
+    // It can't also stand for a look-alike that hung beside this one.
+    @places[other].same_as.retain(number => gap.same_as.has(number))
+    @places.remove(at)
+    return none
+  }
+
+  id = if gap.has_lost_id {
+    free_id(drawing, it => shown.has(it) or stored.has(it))
+  } else {
+    gap.card.id()
+  }
+
+  // From now on it's a different card from any that it hangs beside.
+  same_as = gap.same_as.filter(number => @places.any(it => it.number == number and it.is_gap))
+  card = Card(id, drawing.lamp)
+  @places[at] = Place { number: gap.number, card, same_as }
+  older = @places[at + 1..].filter(place => not place.has_lost_id).map(place => place.card.id())
+  Return { card, older: Set.of(older) }
+}
+
+fn Place.is_left_by(self, deletion: Deletion) -> Bool {
+  @is_gap and @number == deletion.number and @card == deletion.card
+}
+
+fn Place.shows(self, drawing: Drawing) -> Bool { not @is_gap and @card.drawing() == drawing }
+
+fn Place.is_same_as(self, other: Place) -> Bool {
+  @same_as.has(other.number) and other.same_as.has(@number)
+}
+
+fn hanging(places: [Place]) -> List<Card> {
+  places.filter(place => not place.is_gap).map(place => place.card)
+}
+
+// Takes in what has been saved, relit or deleted meanwhile, in any tab.
+fn Wall.follow(edit self, shown: Gallery) {
+  claim hanging(@places) == shown.cards
+
+  if hanging(@places) != shown.cards { @rehang(shown.cards) }
+  for edit place in @places {
+    if place.is_gap and shown.has(place.card.id()) { place.has_lost_id = true }
+  }
+}
+
+// Each gap stays just ahead of the first place that was older than it.
+fn Wall.rehang(edit self, cards: [Card]) {
+  claim hanging(@places) == cards
+
+  known = Map.of(@places.filter(place => not place.is_gap), place => (place.card.id(), place))
+  var places = List<Place>()
+  for at, card in cards {
+    invariant hanging(places) == cards[..at]
+
+    was = known.get(card.id()) else Place { number: @next_number + at, card }
+    places.push(Place { number: was.number, card, same_as: was.same_as })
+  }
+
+  for at, was in reverse @places {
+    invariant hanging(places) == cards
+
+    if not was.is_gap { continue }
+    var gap = copy was
+    pair_up(edit gap, edit places, first_new: @next_number)
+    older = Set.of(@places[at + 1..].map(place => place.number))
+    places.insert(places.find_where(place => older.has(place.number)) else places.size, gap)
+  }
+
+  @places = places
+  @next_number += cards.size
+}
+
+// Any card that has just been saved with a deleted one's swings and lamp may be that one again.
+fn pair_up(edit gap: Place, edit places: List<Place>, first_new: Size) {
+  claim hanging(places) == hanging(old places) and gap.is_gap == old gap.is_gap
+
+  for edit place in places {
+    if place.number >= first_new and place.card.id().first == gap.card.drawing() {
+      place.same_as.push(gap.number)
+      gap.same_as.push(place.number)
+    }
+  }
+}

@@ -1,0 +1,191 @@
+import random
+import ./backlog { Backlog }
+import ./bench { Swing }
+import ./lamp { Lamp }
+import ./release { Release }
+
+// A tab's gallery without its page. The deletions are those on offer, with the oldest first.
+data Tab {
+  stored: Gallery = Gallery {},
+  backlog: Backlog = Backlog(),
+  wall: Wall = Wall(),
+  deletions: List<Deletion> = [],
+  is_full: Bool = false,
+}
+
+fn Tab.shown(self) -> Gallery { @backlog.applied_to(@stored) }
+
+fn Tab.lamps(self) -> List<Lamp> { @shown().cards.map(card => card.lamp) }
+
+fn Tab.store(edit self) {
+  if not @is_full { @stored = @shown() }
+  @backlog.drop_done(@stored)
+}
+
+fn drawn(lamp: Lamp, is_long: Bool = false) -> Drawing {
+  Drawing { swings: [Swing { release: Release {}, ticks: if is_long { 2 } else { 1 } }], lamp }
+}
+
+fn Tab.save(edit self, drawing: Drawing) {
+  @backlog.keep(drawing, @stored)
+  @store()
+}
+
+fn Tab.relight(edit self, at: Int, lamp: Lamp) {
+  @backlog.relight(@shown().cards[at].id(), lamp)
+  @store()
+}
+
+fn Tab.delete(edit self, at: Int) {
+  card = @shown().cards[at]
+  @deletions.push(@wall.take_down(card, @shown()) else panic("it's shown"))
+  @backlog.add(card.id(), :remove)
+  @store()
+}
+
+fn Tab.keep(edit self, offer: Int) {
+  if @wall.take_back(@deletions.remove(offer), @shown(), @stored) is some(back) {
+    @backlog.add(back.card.id(), :put_back(back.card.lamp, back.older))
+  }
+
+  @store()
+}
+
+// The lamps are given from the top.
+fn tab_with(lamps: [Lamp]) -> Tab {
+  var tab = Tab {}
+  for lamp in reverse lamps { tab.save(drawn(lamp)) }
+  tab
+}
+
+test "a drawing that's deleted and saved again and again comes back once" {
+  var tab = tab_with([:rose, :moon])
+  tab.relight(1, each(Lamp.moon, Lamp.jade))
+  lamp = tab.lamps()[1]
+  tab.delete(1)
+  for _ in 0..2 {
+    tab.save(drawn(lamp))
+    tab.delete(0)
+  }
+
+  for offer in [each(0..3), each(0..2), 0] {
+    tab.keep(offer)
+    expect tab.lamps().size == 2 and tab.lamps().has(lamp)
+  }
+}
+
+test "saving a drawing again stands for just one of two look-alikes" {
+  var tab = tab_with([:jade, :rose, :amber])
+  tab.relight(2, :jade)
+  for at in [0, 1] { tab.delete(at) }
+  tab.save(drawn(:jade))
+  (first, last) = each((0, [Lamp.jade, :rose, :jade]), (1, [Lamp.jade, :jade, :rose]))
+  tab.keep(first)
+  expect tab.lamps() == [:jade, :rose]
+  tab.keep(0)
+  expect tab.lamps() == last
+}
+
+test "a card that's only given a deleted one's lamp doesn't stand for it" {
+  var tab = tab_with([:amber])
+  tab.delete(0)
+  tab.save(drawn(:jade))
+  tab.relight(0, :amber)
+  tab.keep(0)
+  expect tab.lamps() == [:amber, :amber]
+}
+
+test "a drawing that's saved again and relit is a card of its own from then on" {
+  var tab = tab_with([:rose, :amber])
+  tab.delete(1)
+  tab.save(drawn(:amber))
+  tab.relight(0, :jade)
+  tab.keep(0)
+  expect tab.lamps() == [:jade, :rose, :amber]
+  tab.relight(0, :amber)
+  tab.delete(each(0, 2))
+  tab.keep(0)
+  expect tab.lamps() == [:amber, :rose, :amber]
+}
+
+test "after another tab's changes, a card goes ahead of the first older one that's left, or last" {
+  var tab = tab_with([:jade, :rose, :moon, :amber])
+  tab.delete(1)
+  cases: [(List<Lamp>, List<Lamp>)] = [
+    ([:jade, :amber], [:jade, :rose, :amber]),
+    ([:moon], [:rose, :moon]),
+    ([:jade], [:jade, :rose]),
+  ]
+
+  (left, expected) = each(cases)
+  var other = tab_with(left)
+  other.save(drawn(:amber, is_long: true))
+  tab.stored = other.stored
+  tab.keep(0)
+  expect tab.lamps() == [Lamp.amber] + expected
+}
+
+// The model only hides a deleted card. One that's saved again has the deleted one's `family`.
+data Hung { number: Int, family: Int, drawing: Drawing, is_hidden: Bool = false }
+
+fn index_of(number: Int, model: [Hung]) -> Int {
+  model.find_where(hung => hung.number == number) else panic("it's in the model")
+}
+
+test "a tab's gallery agrees with a list that only hides what's deleted" (seed: u32) {
+  var rng = random.new(seed)
+  var tab = Tab {}, model = List<Hung>(), offered = List<Int>()
+  var maybe_waiting = List<Drawing>()
+  for step in 0..120 {
+    shown = model.filter(hung => not hung.is_hidden)
+    drawing = drawn(Lamp.all[rng.below(3)], is_long: rng.below(3) == 0)
+    tab.is_full = rng.below(4) > 0
+    match rng.below(9) {
+      0 | 1 => if not shown.any(hung => hung.drawing == drawing) {
+        deleted = model.filter(hung => hung.drawing == drawing)
+        family = deleted.first()?.family else step
+
+        // The tests above have look-alikes that are saved again.
+        if deleted.any(hung => hung.family != family) { continue }
+
+        // A deletion that's still waiting would only be called off.
+        if maybe_waiting.has(drawing) {
+          tab.is_full = false
+          tab.store()
+          tab.is_full = rng.below(2) == 0
+          maybe_waiting.clear()
+        }
+
+        tab.save(drawing)
+        model.insert(0, Hung { number: step, family, drawing })
+      }
+      2 => if not shown.is_empty() {
+        at = rng.below(shown.size)
+        if model.count(hung => hung.family == shown[at].family) > 1 { continue }
+        tab.relight(at, drawing.lamp)
+        model[index_of(shown[at].number, model)].drawing.lamp = drawing.lamp
+      }
+      3..=5 => if not shown.is_empty() {
+        at = rng.below(shown.size)
+        tab.delete(at)
+        model[index_of(shown[at].number, model)].is_hidden = true
+        offered.push(shown[at].number)
+        maybe_waiting.push(shown[at].drawing)
+      }
+      else => if not offered.is_empty() {
+        offer = rng.below(offered.size)
+        at = index_of(offered.remove(offer), model)
+        is_kept = rng.below(6) > 0
+        if is_kept { tab.keep(offer) } else { tab.wall.close(tab.deletions.remove(offer)) }
+        if is_kept and not shown.any(hung => hung.family == model[at].family) {
+          model[at].is_hidden = false
+        } else {
+          model.remove(at)
+        }
+      }
+    }
+
+    expect tab.shown().cards.map(card => card.drawing())
+      == model.filter(hung => not hung.is_hidden).map(hung => hung.drawing)
+  }
+}

@@ -107,19 +107,14 @@ pub fn Gallery.put_back(edit self, card: Card, older: Set<Id>) {
   claim every other in old @cards { @cards.has(other) }
   claim if (old self).has(card.id()) { identical(self, old self) }
 
+  // It's as if it had never been deleted, even if others have been saved or deleted since.
+  spec before = old @cards
+  claim (old self).has(card.id()) or every at in 0..=before.size {
+    if (every i, other in before { older.has(other.id()) == (i >= at) }) {
+      @cards == before[..at] + [card] + before[at..]
+    }
+  }
+
   if @has(card.id()) { return }
   @cards.insert(@cards.find_where(other => older.has(other.id())) else @cards.size, card)
-}
-
-// Putting a card back leaves the gallery as if it had never been deleted, even if others have been
-// saved or deleted since.
-pub fn is_put_back(newer: [Card], card: Card, older: [Card], older_ids: Set<Id>) -> Bool {
-  require newer.all(other => other.id() != card.id() and not older_ids.has(other.id()))
-    and older.all(other => other.id() != card.id() and older_ids.has(other.id()))
-
-  claim result
-
-  var gallery = Gallery { cards: newer + older }
-  gallery.put_back(card, older_ids)
-  gallery.cards == newer + [card] + older
 }

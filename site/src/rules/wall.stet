@@ -57,18 +57,24 @@ pub fn Wall.take_back(edit self, deletion: Deletion, shown: Gallery, stored: Gal
     return none
   }
 
-  id = if gap.has_lost_id {
-    free_id(drawing, it => shown.has(it) or stored.has(it))
+  card = if gap.has_lost_id {
+    Card(free_id(drawing, id => shown.has(id) or stored.has(id)), drawing.lamp)
   } else {
-    gap.card.id()
+    gap.card
   }
 
   // From now on it's a different card from any that it hangs beside.
   same_as = gap.same_as.filter(number => @places.any(it => it.number == number and it.is_gap))
-  card = Card(id, drawing.lamp)
   @places[at] = Place { number: gap.number, card, same_as }
-  older = @places[at + 1..].filter(place => not place.has_lost_id).map(place => place.card.id())
-  Return { card, older: Set.of(older) }
+  Return { card: @places[at].card, older: ids_of(@places[at + 1..]) }
+}
+
+fn ids_of(places: [Place]) -> Set<Id> {
+  claim every id: Id {
+    result.has(id) == any place in places { place.card.id() == id and not place.has_lost_id }
+  }
+
+  Set.of(places.filter(place => not place.has_lost_id).map(place => place.card.id()))
 }
 
 fn Place.is_left_by(self, deletion: Deletion) -> Bool {
@@ -88,6 +94,10 @@ fn hanging(places: [Place]) -> List<Card> {
 // Takes in what has been saved, relit or deleted meanwhile, in any tab.
 fn Wall.follow(edit self, shown: Gallery) {
   claim hanging(@places) == shown.cards
+  claim if hanging(old @places) == shown.cards
+      and every place in old @places { not (place.is_gap and shown.has(place.card.id())) } {
+    @places == old @places
+  }
 
   if hanging(@places) != shown.cards { @rehang(shown.cards) }
   for edit place in @places {
@@ -98,6 +108,11 @@ fn Wall.follow(edit self, shown: Gallery) {
 // Each gap stays just ahead of the first place that was older than it.
 fn Wall.rehang(edit self, cards: [Card]) {
   claim hanging(@places) == cards
+  claim if (old @places).is_empty() {
+    @places.size == cards.size and every at, place in @places {
+      place == Place { number: old @next_number + at, card: cards[at] }
+    }
+  }
 
   known = Map.of(@places.filter(place => not place.is_gap), place => (place.card.id(), place))
   var places = List<Place>()
@@ -132,4 +147,129 @@ fn pair_up(edit gap: Place, edit places: List<Place>, first_new: Size) {
       gap.same_as.push(place.number)
     }
   }
+}
+
+// Whichever cards a tab deletes, and in whatever order it takes that back, the gallery is as it was
+// once no deletion is left. Each step deletes one of the cards, or else takes its deletion back.
+pub fn all_go_back(cards: List<Card>, steps: [Size]) -> Bool {
+  require are_told_apart(cards) and steps.all(at => at < cards.size)
+
+  claim result
+
+  var gallery = Gallery { cards }, wall = Wall()
+  var offered = List<Deletion?>.filled(cards.size, none)
+  wall.follow(gallery)
+  for at in steps {
+    invariant wall.has_only(cards, gallery) and offered.size == cards.size
+    invariant every i, place in wall.places {
+      offered[i] == if place.is_gap { some(Deletion { number: i, card: cards[i] }) } else { none }
+    }
+
+    if offered[at] is not none {
+      take_back_one(edit wall, edit gallery, cards, at)
+      offered[at] = none
+    } else {
+      offered[at] = delete_one(edit wall, edit gallery, cards, at)
+    }
+  }
+
+  offered.any(deletion => deletion is not none) or gallery.cards == cards
+}
+
+fn are_told_apart(cards: [Card]) -> Bool {
+  every at, card in cards { cards[..at].all(earlier => earlier.id() != card.id()) }
+}
+
+// It has a place for each of these cards and nothing else, and the gallery has those that hang.
+spec fn Wall.has_only(self, cards: [Card], gallery: Gallery) -> Bool {
+  @places.size == cards.size and hanging(@places) == gallery.cards and every at, place in @places {
+    place.number == at
+      and place.card == cards[at]
+      and place.same_as.is_empty()
+      and not place.has_lost_id
+  }
+}
+
+// The cards on either side of a place are told from its own, and from each other, by their ids.
+proof fn splits_at(places: [Place], at: Size) {
+  require at < places.size and every i, place in places {
+    not place.has_lost_id and every earlier in places[..i] { earlier.card.id() != place.card.id() }
+  }
+
+  spec (newer, older) = (places[..at], places[at + 1..])
+  claim hanging(places) == hanging(newer) + hanging([places[at]]) + hanging(older)
+  claim every card in hanging(newer) {
+    card.id() != places[at].card.id() and every place in older { place.card.id() != card.id() }
+  }
+
+  claim every card in hanging(older) {
+    card.id() != places[at].card.id()
+      and any place in older { place.card.id() == card.id() and not place.has_lost_id }
+  }
+
+  prove places == newer + [places[at]] + older
+}
+
+proof fn leaves_the_rest(newer: [Card], card: Card, older: [Card]) {
+  require every other in newer { other.id() != card.id() }
+  require every other in older { other.id() != card.id() }
+
+  claim (newer + [card] + older).filter(other => other.id() != card.id()) == newer + older
+}
+
+fn delete_one(edit wall: Wall, edit gallery: Gallery, cards: [Card], at: Size) -> Deletion? {
+  proved require are_told_apart(cards) and wall.has_only(cards, gallery)
+  proved require at < cards.size and not wall.places[at].is_gap
+
+  claim wall.has_only(cards, gallery) and result == Deletion { number: at, card: cards[at] }
+  claim every i, place in wall.places { place.is_gap == (i == at or (old wall).places[i].is_gap) }
+
+  spec before = wall.places
+  spec (newer, older) = (hanging(before[..at]), hanging(before[at + 1..]))
+  proof splits_at(before, at)
+  proof leaves_the_rest(newer, cards[at], older)
+  prove every place in before {
+    if place.is_gap { not gallery.has(place.card.id()) }
+  }
+
+  prove gallery.cards == newer + [cards[at]] + older
+  deletion = wall.take_down(cards[at], gallery)
+  prove wall.places == before[..at] + [Place { ..before[at], is_gap: true }] + before[at + 1..]
+  gallery.remove(cards[at].id())
+  prove gallery.cards == newer + older
+  deletion
+}
+
+fn take_back_one(edit wall: Wall, edit gallery: Gallery, cards: [Card], at: Size) {
+  proved require are_told_apart(cards) and wall.has_only(cards, gallery)
+  proved require at < cards.size and wall.places[at].is_gap
+
+  claim wall.has_only(cards, gallery)
+  claim every i, place in wall.places { place.is_gap == (i != at and (old wall).places[i].is_gap) }
+
+  spec before = wall.places
+  spec (newer, older) = (hanging(before[..at]), hanging(before[at + 1..]))
+  proof splits_at(before, at)
+  prove every place in before {
+    if place.is_gap { not gallery.has(place.card.id()) }
+  }
+
+  prove gallery.cards == newer + older
+  taken = wall.take_back(Deletion { number: at, card: cards[at] }, gallery, gallery)
+  prove taken is not none
+  back = taken else return
+  prove wall.places == before[..at] + [Place { ..before[at], is_gap: false }] + before[at + 1..]
+  prove back.card == cards[at]
+  prove every id: Id {
+    back.older.has(id)
+      == any place in before[at + 1..] { place.card.id() == id and not place.has_lost_id }
+  }
+
+  prove every card in newer { not back.older.has(card.id()) }
+  prove every card in older { back.older.has(card.id()) }
+  prove every i, other in gallery.cards { back.older.has(other.id()) == (i >= newer.size) }
+  prove gallery.cards[..newer.size] == newer and gallery.cards[newer.size..] == older
+  prove not gallery.has(back.card.id())
+  gallery.put_back(back.card, back.older)
+  prove gallery.cards == newer + [cards[at]] + older
 }

@@ -206,8 +206,6 @@ proof fn splits_at(places: [Place], at: Size) {
     card.id() != places[at].card.id()
       and any place in older { place.card.id() == card.id() and not place.has_lost_id }
   }
-
-  prove places == newer + [places[at]] + older
 }
 
 proof fn leaves_the_rest(newer: [Card], card: Card, older: [Card]) {

@@ -1,6 +1,6 @@
 // Steps that the page tests share. Places are given in cells from the middle of the glass.
 import json
-import test_tabs { BrowserTab, TestColor, css, open_blank_tab, open_tab, wait }
+import test_tabs { BoundingBox, BrowserTab, TestColor, css, open_blank_tab, open_tab, wait }
 import ./rules/drawing { Drawing }
 
 // Few frames make a long swing quick to test.
@@ -165,4 +165,21 @@ pub fn open_after_near_misses() -> BrowserTab {
 // Deletes the card at this place in the gallery, where the top one is 1.
 pub fn delete(tab: BrowserTab, place: Int) {
   tab.click(css("li:nth-child({place}) [aria-label='Delete']"))
+}
+
+pub fn is_inside(inner: BoundingBox, outer: BoundingBox) -> Bool {
+  outer.x <= inner.x
+    and outer.y <= inner.y
+    and inner.x + inner.width <= outer.x + outer.width
+    and inner.y + inner.height <= outer.y + outer.height
+}
+
+// A touch screen has larger controls, so each test is run with one and without.
+pub fn open_in_window(width: Int, height: Int, has_touch: Bool) -> BrowserTab {
+  tab = open_blank_tab()
+  if has_touch { tab.add_touch_screen() }
+  tab.resize(width, height)
+  tab.visit("/")
+  tab.set_frame_rate(5)
+  tab
 }

@@ -1,6 +1,6 @@
 // What a player needs is in view together, and nothing lies over anything else.
-import test_tabs { BoundingBox, BrowserTab, css, open_blank_tab }
-import ./helpers { near_misses, open_puzzle, pour, scores }
+import test_tabs { BoundingBox, BrowserTab, css }
+import ./helpers { is_inside, near_misses, open_in_window, open_puzzle, pour, scores }
 
 with test_tabs
 
@@ -8,13 +8,6 @@ const parts = [
   ".stage canvas", ".picker", "hgroup", ".count", ".gain", ".outcome", ".hint", ".swing-buttons",
   ".knot", ".sliders", ".tally", ".tries li", ".toast", ".unsaved",
 ]
-
-fn is_inside(inner: BoundingBox, outer: BoundingBox) -> Bool {
-  outer.x <= inner.x
-    and outer.y <= inner.y
-    and inner.x + inner.width <= outer.x + outer.width
-    and inner.y + inner.height <= outer.y + outer.height
-}
 
 fn expect_to_fit(tab: BrowserTab, room: BoundingBox) {
   boxes = tab.bounding_boxes(css(parts.join(", ")))
@@ -27,16 +20,6 @@ fn expect_to_fit(tab: BrowserTab, room: BoundingBox) {
   for part in ["html", "[role=tablist]", ".panel", ".patches", ".outcome", ".tries"] {
     expect not tab.overflows_horizontally(css(part))
   }
-}
-
-// A touch screen has larger controls, so each test is run with one and without.
-fn open_in_window(width: Int, height: Int, has_touch: Bool) -> BrowserTab {
-  tab = open_blank_tab()
-  if has_touch { tab.add_touch_screen() }
-  tab.resize(width, height)
-  tab.visit("/")
-  tab.set_frame_rate(5)
-  tab
 }
 
 // Puzzle 12 with eleven tries, of which the best is last, and with two hints taken.

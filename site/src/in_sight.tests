@@ -1,0 +1,60 @@
+// The player sees the sand that a press pours, however far the window had to be scrolled for it.
+import test_tabs { BoundingBox, BrowserTab, css }
+import ./helpers { gallery_text, is_inside, open_in_window, open_puzzle }
+import ./rules/drawing
+
+with test_tabs
+
+fn window_of(width: Int, height: Int) -> BoundingBox {
+  BoundingBox { x: 0, y: 0, width: F64(width), height: F64(height) }
+}
+
+fn expect_glass_in(tab: BrowserTab, window: BoundingBox) {
+  expect is_inside(tab.bounding_box(css(".stage canvas")), window)
+}
+
+fn expect_clear_of_glass(tab: BrowserTab, control: Str, window: BoundingBox) {
+  expect_glass_in(tab, window)
+  box = tab.bounding_box(control)
+
+  // A page scrolls by whole pixels.
+  inner = BoundingBox { ..box, y: box.y + 1.0, height: box.height - 2.0 }
+  expect is_inside(inner, window) and not inner.overlaps(tab.bounding_box(css(".stage")))
+}
+
+fn store_eight_drawings(tab: BrowserTab) {
+  drawings = List.filled_by(8, i => {
+    drawing.from_code("jade_60.310.0.0.240.{2000 - i}") else panic("the code is sound")
+  })
+
+  tab.store(:local, "gallery", gallery_text(drawings))
+}
+
+test "a short phone keeps the whole glass in sight, and each slider can be reached" {
+  set_time_limit(2m)
+  (width, height) = each((375, 553), (320, 568), (667, 375))
+  (tab, window) = (open_in_window(width, height, has_touch: true), window_of(width, height))
+  store_eight_drawings(tab)
+  open_puzzle(tab, 12)
+  tab.tap("Release")
+  expect_clear_of_glass(tab, "Skip to the end", window)
+  tab.tap("Skip to the end")
+  tab.tap(css(".tries button"))
+  expect_glass_in(tab, window)
+
+  for slider in ["Flick down", "Flick across", "Pull down", "Pull across", "Knot"] {
+    before = tab.value(slider)
+    tab.focus(slider)
+    expect_clear_of_glass(tab, slider, window)
+    box = tab.bounding_box(slider)
+    tab.finger_down(slider, box.width * 0.7, box.height / 2.0)
+    tab.finger_up()
+    expect tab.value(slider) != before
+  }
+
+  for button in ["Free drawing", "Release"] { tab.tap(button) }
+  expect_clear_of_glass(tab, "Skip to the end", window)
+  tab.tap("Gallery")
+  tab.tap(css("li:nth-child(6) [aria-label='Pour it again']"))
+  expect_glass_in(tab, window)
+}

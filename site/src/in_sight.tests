@@ -1,5 +1,5 @@
 // The player sees the sand that a press pours, however far the window had to be scrolled for it.
-import test_tabs { BoundingBox, BrowserTab, css }
+import test_tabs { BoundingBox, BrowserTab, css, wait }
 import ./helpers { gallery_text, is_inside, open_in_window, open_puzzle }
 import ./rules/drawing
 
@@ -57,4 +57,41 @@ test "a short phone keeps the whole glass in sight, and each slider can be reach
   tab.tap("Gallery")
   tab.tap(css("li:nth-child(6) [aria-label='Pour it again']"))
   expect_glass_in(tab, window)
+}
+
+// Leaves the control as much as half a window from the middle, where it may be partly hidden.
+fn press_after_scrolling(tab: BrowserTab, control: Str, distance: Int) {
+  tab.focus(control)
+  tab.scroll_by(control, 0, F64(distance))
+  wait(200ms)
+  tab.press("enter")
+}
+
+// The sizes are on both sides of each one at which the layout changes, or used to.
+test "whatever the window and however it's scrolled, a press leaves the glass in sight" {
+  set_time_limit(5m)
+  tab = open_in_window(1280, 800, has_touch: each(false, true))
+  store_eight_drawings(tab)
+  open_puzzle(tab, 12)
+  for width in [320, 416, 735, 736, 1088] {
+    for i, height in [375, 576, 577, 900] {
+      tab.resize(width, height)
+      (window, distance) = (window_of(width, height), [1, -1][(i + width) % 2] * height / 2)
+      for screen in ["Puzzles", "Free drawing"] {
+        tab.click(screen)
+        press_after_scrolling(tab, "Release", distance)
+        expect_clear_of_glass(tab, "Skip to the end", window)
+        tab.click("Skip to the end")
+      }
+
+      tab.click("Puzzles")
+      press_after_scrolling(tab, css(".tries button"), distance)
+      expect_glass_in(tab, window)
+      tab.click("Gallery")
+      tab.click(css("li:nth-child({2 + 2 * i}) [aria-label='Pour it again']"))
+      expect_glass_in(tab, window)
+      tab.click("Skip to the end")
+      wait(11s)
+    }
+  }
 }

@@ -57,6 +57,14 @@ main > [role="tabpanel"] { height: 100%; margin: 0; padding: 0 }
 
 .unsaved { color: #ff9d94 }
 
+/* A release can bring a toast, which mustn't cover Skip to the end. */
+.room:has(.toast) #release { scroll-margin-bottom: min(10rem, 32dvh) }
+
+/* In the smallest windows, the name of a toast's key would make it too tall for that. */
+@media (width < 24rem) and (height < 32rem) {
+  .toast kbd { display: none }
+}
+
 .bulb {
   width: 0.65rem;
   height: 0.65rem;

@@ -77,8 +77,14 @@ view Slider(label: Str, amount: Int, most: Int, on.slide: Int) {
 
 // One button releases and then skips, so that it keeps the focus from one try to the next.
 pub view SwingButtons() {
+  // On a phone it may have been pressed while it was mostly under the table.
+  fn press() {
+    play.let_go_or_skip()
+    if play.is_swinging { Window.scroll_into_view("release") }
+  }
+
   <div class="swing-buttons">
-    <button class="primary" on.click={play.let_go_or_skip()}>
+    <button id="release" class="primary" on.click={press()}>
       if play.is_swinging {
         <Icon name={icons.skip_forward}/>
         "Skip to the end"

@@ -95,3 +95,14 @@ test "whatever the window and however it's scrolled, a press leaves the glass in
     }
   }
 }
+
+test "the toast for a drawing that a release sweeps away doesn't cover Skip to the end" {
+  set_time_limit(2m)
+  (width, height) = each((320, 375), (320, 568), (384, 375), (736, 375))
+  tab = open_in_window(width, height, has_touch: true)
+  tab.visit("/?drawing=jade{"_60.310.0.0.240.2000".repeat(3)}")
+  tab.tap("Skip to the end")
+  press_after_scrolling(tab, "Release", -height)
+  expect_clear_of_glass(tab, "Skip to the end", window_of(width, height))
+  expect not tab.bounding_box("Skip to the end").overlaps(tab.bounding_box(css(".toast")))
+}

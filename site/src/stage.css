@@ -28,11 +28,15 @@ canvas {
 .grip-knot { cursor: ns-resize }
 .grip-mark, .grip-arrow { cursor: move }
 
+/* On a phone the table stays in sight while the controls are scrolled under it. */
 @media (width < 46rem) {
-  .stage { width: 100%; max-height: 52dvh; aspect-ratio: 840 / 770 }
-}
-
-/* On a phone the table stays in sight while the sliders are scrolled under it. */
-@media (width < 46rem) and (height > 36rem) {
-  .stage { position: sticky; top: 0; z-index: 1; background-color: #120f0c }
+  .stage {
+    position: sticky;
+    top: 0;
+    z-index: 1;
+    width: 100%;
+    max-height: 52dvh;
+    aspect-ratio: 840 / 770;
+    background-color: #120f0c;
+  }
 }

@@ -1,6 +1,6 @@
 #!/usr/bin/env node
-// The table and the cards look as they did after the browser's graphics restart. A page test can't
-// cause that, so this drives Chromium itself, over its DevTools pipe.
+// Every screen looks as it did after the browser's graphics restart. A page test can't cause that,
+// so this drives Chromium itself, over its DevTools pipe.
 import { spawn } from "node:child_process";
 import { once } from "node:events";
 import { mkdtempSync, rmSync, writeFileSync } from "node:fs";
@@ -19,11 +19,12 @@ const server = createServer(async (request, response) => {
 }).listen(0, "127.0.0.1");
 await once(server, "listening");
 
-// The graphics are drawn in software, but in a process of their own, as a real GPU's are.
+// The graphics are drawn in software, but in a process of their own, as a real GPU's are. Reduced
+// motion holds the intro still.
 const profile = mkdtempSync(join(tmpdir(), "pendulum-"));
 const flags = `--headless --no-sandbox --remote-debugging-pipe --window-size=1280,800
   --use-gl=angle --use-angle=swiftshader --enable-unsafe-swiftshader --ignore-gpu-blocklist
-  --enable-gpu-rasterization`.split(/\s+/);
+  --enable-gpu-rasterization --force-prefers-reduced-motion`.split(/\s+/);
 const browser = spawn(
   process.env.CHROME_PATH || process.env.CHROME || "chromium",
   [...flags, `--user-data-dir=${profile}`],
@@ -96,10 +97,10 @@ async function openGallery(writer) {
 
 async function expectToOutlastRestart(windows) {
   const before = new Map();
-  for (const [name, window] of Object.entries(windows)) {
+  await Promise.all(Object.entries(windows).map(async ([name, window]) => {
     before.set(name, await window.settledPicture());
     await window.run(`isLost = false; addEventListener("contextlost", () => isLost = true, true)`);
-  }
+  }));
 
   await send("Browser.crashGpuProcess");
   await Promise.all(Object.entries(windows).map(async ([name, window]) => {
@@ -117,7 +118,11 @@ try {
   await table.click("Mirror");
   const mirrored = await table.settledPicture();
   await table.click("Mirror");
-  await expectToOutlastRestart({ table, gallery });
+  const [intro, puzzle] = [await openWindow("/"), await openWindow("/")];
+  for (const label of ["Puzzles", "Release", "Skip to the end"]) await puzzle.click(label);
+
+  // Chromium gives up on the GPU after a third crash.
+  for (const _ of [1, 2]) await expectToOutlastRestart({ table, gallery, intro, puzzle });
   await until("the grains are counted as before", () =>
     table.run(`[...document.querySelectorAll(".tally dd")].map((it) => it.textContent).join(" ")
       == "400,000 200,000 0"`));

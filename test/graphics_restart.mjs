@@ -3,8 +3,8 @@
 // so this drives Chromium itself, over its DevTools pipe.
 import { spawn } from "node:child_process";
 import { once } from "node:events";
-import { mkdtempSync, rmSync, writeFileSync } from "node:fs";
-import { readFile } from "node:fs/promises";
+import { mkdtempSync, writeFileSync } from "node:fs";
+import { readFile, rm } from "node:fs/promises";
 import { createServer } from "node:http";
 import { tmpdir } from "node:os";
 import { extname, join } from "node:path";
@@ -121,6 +121,12 @@ try {
   const [intro, puzzle] = [await openWindow("/"), await openWindow("/")];
   for (const label of ["Puzzles", "Release", "Skip to the end"]) await puzzle.click(label);
 
+  // Chromium rounds a canvas's first painting a shade differently from any later one.
+  for (const label of ["Free drawing", "Intro"]) {
+    await intro.settledPicture();
+    await intro.click(label);
+  }
+
   // Chromium gives up on the GPU after a third crash.
   for (const _ of [1, 2]) await expectToOutlastRestart({ table, gallery, intro, puzzle });
   await until("the grains are counted as before", () =>
@@ -135,5 +141,7 @@ try {
   if (browser.pid && browser.kill()) await once(browser, "exit");
   server.close();
   server.closeAllConnections();
-  rmSync(profile, { recursive: true, force: true, maxRetries: 10 });
+
+  // Its other processes may write for a moment longer.
+  await rm(profile, { recursive: true, force: true, maxRetries: 10 });
 }

@@ -77,9 +77,12 @@ view CardView(card: Card, name: Str) {
 view Picture(drawing: Drawing, name: Str) {
   var pen: CanvasRenderingContext2D? = none
 
+  // A canvas comes back blank when the browser's graphics restart.
+  var wipes = 0
+
   task develop {
     run while @pen is not none
-    restart on drawing
+    restart on drawing, @wipes
 
     image = await sharing.image_of(drawing)
     if @pen is some(pen) { pen.put_image_data(image, 0, 0) }
@@ -90,7 +93,10 @@ view Picture(drawing: Drawing, name: Str) {
     height={glass.height}
     role="img"
     aria-label={name}
-    on.mount={@pen = element.get_context("2d")}
+    on.mount={
+      @pen = element.get_context("2d")
+      element.on_contextrestored(_ => @wipes += 1)
+    }
   ></canvas>
 }
 

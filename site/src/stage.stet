@@ -9,10 +9,13 @@ import ./rules/bench { Stamp }
 import ./rules/lamp { Lamp }
 import ./rules/layout
 
-// These decide what the glass looks like.
-data Exposure { sand: Stamp, lamp: Lamp }
+// A canvas comes back blank when the browser's graphics restart, and each does so in its own time.
+var wipes = 0
 
-live exposure = Exposure { sand: play.bench.stamp(), lamp: play.lamp }
+// The glass is exposed again when any of these changes.
+data Exposure { sand: Stamp, lamp: Lamp, wipes: Int }
+
+live exposure = Exposure { sand: play.bench.stamp(), lamp: play.lamp, wipes: @wipes }
 
 live grip = hand.held else hand.hovered
 
@@ -42,6 +45,8 @@ fn keep_painted(canvas: HTMLCanvasElement) {
   ResizeObserver(_ => measure(canvas)).observe(canvas)
   measure(canvas)
   plate = Plate()
+  canvas.on_contextrestored(_ => @wipes += 1)
+  plate.canvas.on_contextrestored(_ => @wipes += 1)
   var exposed: Exposure? = none
   loop {
     if exposed != @exposure { plate.expose(play.bench.sand, play.lamp) }

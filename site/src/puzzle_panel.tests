@@ -1,6 +1,7 @@
 import test_tabs { BrowserTab, css, wait }
 import ./helpers {
-  drag, near_misses, open_after_near_misses, open_page, open_puzzle, open_puzzles, pour, scores,
+  aim_of, choose, drag, near_misses, open_after_near_misses, open_page, open_puzzle, open_puzzles,
+  pour, scores, solved,
 }
 
 with test_tabs
@@ -55,22 +56,58 @@ test "the differences stay until the glass changes, and no longer" {
   expect gains(tab).is_empty()
 }
 
+fn words_shown(tab: BrowserTab) -> Text { tab.texts(css(".panel .hint")).join("") }
+
+const knot_is_set = "The knot is set: 3 : 2."
+const pull_is_set = "The knot and the ring are set. Only the flick is left."
+const all_is_set = "That's the whole answer. Press Release."
+
 test "the panel has the latest hint's words until a puzzle is opened, and no toast does" {
   tab = open_page()
   open_puzzle(tab, 8)
-  words = css(".panel .hint")
-  expect tab.texts(words) == [""]
+  expect words_shown(tab) == ""
   tab.click("Hint: knot")
+  expect words_shown(tab) == knot_is_set
   tab.type("Knot", "5")
-  expect tab.texts(words) == ["The knot is set: 3 : 2."]
   tab.click("Hint: pull")
-  expect tab.texts(words) == ["The knot and the ring are set. Only the flick is left."]
+  expect words_shown(tab) == pull_is_set
   for button in ["Hint: flick", "Show again"] {
     tab.click(button)
-    expect tab.texts(words) == ["That's the whole answer. Press Release."]
+    expect words_shown(tab) == all_is_set
   }
 
   expect tab.count(css(".toast")) == 0
   open_puzzle(tab, 8)
-  expect tab.texts(words) == [""]
+  expect words_shown(tab) == ""
+}
+
+test "a hint's words go when an earlier try is chosen, and Show again makes them true" {
+  tab = open_page()
+  open_puzzle(tab, 8)
+  pour(tab, [60, 200, 0, 0, 100])
+  for hint in ["knot", "pull", "flick"] { tab.click("Hint: {hint}") }
+  expect words_shown(tab) == all_is_set
+  choose(tab, "18%")
+  expect words_shown(tab) == ""
+  tab.click("Show again")
+  expect aim_of(tab) == [60, 310, 0, 0, 240] and words_shown(tab) == all_is_set
+  for button in ["Release", "Skip to the end"] { tab.click(button) }
+  expect solved(tab) == ["Puzzle 8, solved with hints"]
+}
+
+test "a hint's words stay while other parts of the aim are moved, and return with their own" {
+  tab = open_page()
+  open_puzzle(tab, 8)
+  tab.click("Hint: knot")
+  tab.type("Pull across", "100")
+  expect words_shown(tab) == knot_is_set
+  tab.type("Knot", "61")
+  expect words_shown(tab) == ""
+  tab.type("Knot", "60")
+  expect words_shown(tab) == knot_is_set
+  tab.click("Hint: pull")
+  tab.type("Flick down", "100")
+  expect words_shown(tab) == pull_is_set
+  tab.type("Pull down", "1")
+  expect words_shown(tab) == "" and tab.is_visible("Hint: flick")
 }

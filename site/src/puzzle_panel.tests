@@ -1,7 +1,7 @@
 import test_tabs { BrowserTab, css, wait }
 import ./helpers {
   aim_of, choose, drag, near_misses, open_after_near_misses, open_page, open_puzzle, open_puzzles,
-  pour, scores, solved,
+  pour, scores, set_aim, solved,
 }
 
 with test_tabs
@@ -110,4 +110,20 @@ test "a hint's words stay while other parts of the aim are moved, and return wit
   expect words_shown(tab) == pull_is_set
   tab.type("Pull down", "1")
   expect words_shown(tab) == "" and tab.is_visible("Hint: flick")
+}
+
+test "whichever parts of the aim are wrong, a hint's words show just when they're true" {
+  set_time_limit(3m)
+
+  // The hints set the first one, three and five of the aim's numbers.
+  (hints, words, parts_set) = each((1, knot_is_set, 1), (2, pull_is_set, 3), (3, all_is_set, 5))
+  answer = [60, 310, 0, 0, 240]
+  tab = open_page()
+  open_puzzle(tab, 8)
+  for _ in 0..hints { tab.click(css(".outcome button")) }
+  for wrong_parts in reverse 0..32 {
+    aim = List.filled_by(5, i => answer[i] + ((wrong_parts >> i) & 1))
+    set_aim(tab, aim)
+    expect words_shown(tab) == if aim[..parts_set] == answer[..parts_set] { words } else { "" }
+  }
 }

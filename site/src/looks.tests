@@ -96,3 +96,12 @@ test "nothing on a gallery's card overlaps or is cut off on a phone" {
     }
   }
 }
+
+test "the sliders stay put on a phone as a long hint's words go" {
+  tab = open_in_window(320, 2000, has_touch: true)
+  open_puzzle(tab, 8)
+  for hint in ["knot", "pull"] { tab.click("Hint: {hint}") }
+  before = tab.bounding_box(css(".sliders"))
+  tab.type("Pull down", "1")
+  expect tab.texts(css(".hint")) == [""] and tab.bounding_box(css(".sliders")) == before
+}

@@ -87,6 +87,9 @@ p.unsaved { margin-block: -0.2rem; font-size: 0.85rem; line-height: 1 }
 
 .hint { min-height: 1.25em; color: #f0a648; font-size: 0.85rem; line-height: 1.25 }
 
+/* Words that have gone keep their room, so that a slider doesn't jump as it's moved. */
+.hint:empty::before { content: attr(data-words); visibility: hidden }
+
 @media (pointer: coarse) {
   .picker { grid-template-columns: repeat(7, 1fr); gap: 6px }
   .picker button { height: 2.4rem }

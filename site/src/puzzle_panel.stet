@@ -17,8 +17,14 @@ pub view PuzzlePanel() {
   if quest.has_unsaved_solutions {
     <p class="unsaved" role="status">"Some solutions aren't saved yet."</p>
   }
-  <p class="hint" role="status">
-    if quest.latest_hint is some(hint) { {hint_words(hint)} }
+  <LatestHint/>
+}
+
+view LatestHint() {
+  words = quest.latest_hint.map(hint_words) else ""
+
+  <p class="hint" role="status" data-words={words}>
+    if quest.is_hint_followed { {words} }
   </p>
 }
 

@@ -5,7 +5,7 @@ import widgets/toasts
 import ./play
 import ./rules/levels { Number }
 import ./rules/patch { Reading, read_all }
-import ./rules/progress { Hint, Hints, Progress, with_hints }
+import ./rules/progress { Hint, Hints, Progress, follows_hints, with_hints }
 import ./rules/puzzle { Verdict }
 import ./rules/score { Percent, score_of }
 
@@ -45,6 +45,7 @@ pub live final_score: Percent? = if @verdict is :solved | :missed(_, _) {
 }
 
 pub live latest_hint = Hint.all.get(@hints - 1)
+pub live is_hint_followed = follows_hints(play.aim, @puzzle.solution, @hints)
 pub live next_hint = Hint.all.get(@hints)
 
 pub fn open(chosen: Number) {

@@ -27,6 +27,17 @@ pub fn with_hints(aim: Release, solution: Release, hints: Hints) -> Release {
   }
 }
 
+// Whether the aim has all that this many hints set.
+pub fn follows_hints(aim: Release, solution: Release, hints: Hints) -> Bool {
+  spec has_knot = aim.knot == solution.knot
+  spec has_pull = aim.pull_x == solution.pull_x and aim.pull_y == solution.pull_y
+  claim if hints == 1 { result == has_knot }
+  claim if hints == 2 { result == (has_knot and has_pull) }
+  claim if hints == 3 { result == (aim == solution) }
+
+  with_hints(aim, solution, hints) == aim
+}
+
 pub type Standing = unsolved | helped | unaided
 
 // `best` has the fewest hints that each solved puzzle took, and `hinted` has the most that have

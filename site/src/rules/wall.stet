@@ -176,6 +176,7 @@ pub fn all_go_back(cards: List<Card>, steps: [Size]) -> Bool {
   offered.any(deletion => deletion is not none) or gallery.cards == cards
 }
 
+// The rest of this file only serves that proof.
 fn are_told_apart(cards: [Card]) -> Bool {
   every at, card in cards { cards[..at].all(earlier => earlier.id() != card.id()) }
 }

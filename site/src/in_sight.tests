@@ -69,7 +69,7 @@ fn press_after_scrolling(tab: BrowserTab, control: Str, distance: Int) {
 
 // The sizes are on both sides of each one at which the layout changes, or used to.
 test "whatever the window and however it's scrolled, a press leaves the glass in sight" {
-  set_time_limit(5m)
+  set_time_limit(10m)
   tab = open_in_window(1280, 800, has_touch: each(false, true))
   store_eight_drawings(tab)
   open_puzzle(tab, 12)

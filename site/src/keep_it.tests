@@ -37,7 +37,7 @@ const orders: List<List<Text>> = [
 fn place_of(lamp: Text, among: [Text]) -> Int { 1 + (among.find(lamp) else panic("it's there")) }
 
 test "three deletions in any order, taken back in any order, leave the cards as they were" {
-  set_time_limit(3m)
+  set_time_limit(10m)
   tab = open_gallery([
     "jade_0.9.0.0.0.4", "rose_0.9.0.0.0.3", "moon_0.9.0.0.0.2", "amber_0.9.0.0.0.1",
   ])

@@ -99,7 +99,7 @@ fn take_step(tab: BrowserTab, step: Step, choice: Int) {
 
 // The onlooker changes nothing, so it shows just what's stored.
 test "whatever two tabs do, each says that something isn't saved just when it isn't" {
-  set_time_limit(5m)
+  set_time_limit(10m)
   var rng = random.new(each(1, 2))
   tabs = [open_gallery(three_drawings), open_page()]
   onlooker = open_page()

@@ -1,5 +1,5 @@
 import test_tabs { BrowserTab, css, wait }
-import ./helpers { open_page, pour }
+import ./helpers { open_page, open_puzzle, open_with_stored, pour, to_and_fro }
 
 with test_tabs
 
@@ -25,10 +25,11 @@ test "the page survives a careless visitor" {
 }
 
 test "saved text that's been damaged is no obstacle" {
-  tab = open_page()
-  tab.store(:local, "progress", `{"best": {"1": 9}}`)
-  tab.store(:local, "gallery", `{"drawings": [{"swings": [{"ticks": -1}]}]}`)
-  tab.reload()
+  tab = open_with_stored([
+    ("progress", `{"best": {"1": 9}}`),
+    ("gallery", `{"drawings": [{"swings": [{"ticks": -1}]}]}`),
+  ])
+
   tab.click("Puzzles")
   expect tab.texts(css("h2")) == ["1. To and Fro"]
   tab.click("Gallery")
@@ -51,9 +52,7 @@ test "saved text of the right shape is refused if it breaks a limit" {
 }
 
 test "a gallery that has a lamp from a later version doesn't vanish without a word" {
-  tab = open_page()
-  tab.store(:local, "gallery", `{"drawings":[{"swings":[],"lamp":"neon"}]}`)
-  tab.reload()
+  tab = open_with_stored([("gallery", `{"drawings":[{"swings":[],"lamp":"neon"}]}`)])
   tab.click("Gallery")
   expect tab.is_visible("1 drawing can't be read.")
 }
@@ -78,9 +77,8 @@ test "whatever the page saves is reported if it can't be read, and its text is k
 }
 
 fn solve_and_save(tab: BrowserTab, pull: Int) {
-  tab.click("Puzzles")
-  tab.click(css(".picker button:first-child"))
-  pour(tab, [0, 270, -130, 0, 0])
+  open_puzzle(tab, 1)
+  pour(tab, to_and_fro)
   tab.click("Free drawing")
   pour(tab, [0, pull, 0, 0, 0])
   tab.click("Save")

@@ -1,14 +1,12 @@
 // Choosing a try lays its sand again, and changes nothing that's kept.
 import test_tabs { BrowserTab, css, wait }
 import ./helpers {
-  aim_of, choose, color, hold, listed, near_misses, open_after_near_misses, open_page, open_puzzle,
-  open_puzzles, outcome, point, pour, scores, set_aim, solved, tally,
+  aim_of, choose, color, hold, listed, near_miss, near_misses, open_after_near_misses, open_page,
+  open_puzzle, open_puzzles, outcome, point, pour, scores, set_aim, solved, take_hints, tally,
+  to_and_fro,
 }
 
 with test_tabs
-
-const near_miss: List<Int> = [0, 270, -100, 0, 0]
-const to_and_fro: List<Int> = [0, 270, -130, 0, 0]
 
 fn patch(tab: BrowserTab, index: Int) -> Text { tab.texts(css(".patches li"))[index] }
 
@@ -80,7 +78,7 @@ test "a solution that had hints still counts as helped when it's brought back" {
   set_time_limit(2m)
   tab = open_page()
   open_puzzle(tab, 8)
-  for hint in ["knot", "pull", "flick"] { tab.click("Hint: {hint}") }
+  take_hints(tab, 3)
   pour(tab, aim_of(tab))
   expect solved(tab) == ["Puzzle 8, solved with hints"]
   tab.reload()

@@ -1,17 +1,9 @@
 // A stored drawing or puzzle record that can't be read costs nothing but itself.
 import random
-import test_tabs { BrowserTab, css, open_blank_tab }
-import ./helpers { captions, open_puzzle, pour, solved }
+import test_tabs { BrowserTab, css }
+import ./helpers { bow, captions, delete, down, halo, open_puzzle, open_with_stored, pour, solved }
 
 with test_tabs
-
-fn open_with(name: Str, text: Str) -> BrowserTab {
-  tab = open_blank_tab()
-  tab.store(:local, name, text)
-  tab.visit("/")
-  tab.set_frame_rate(5)
-  tab
-}
 
 // These are written as the first version wrote them.
 fn drawing_text(lamp: Str, pull: Int, ticks: Int) -> Text {
@@ -30,14 +22,14 @@ fn cards(tab: BrowserTab) -> List<Text> {
 test "a drawing with an unknown lamp hides no other, and outlasts a deletion and a save" {
   neon = drawing_text("neon", 123, 2000)
   drawings = [drawing_text("amber", 300, 2000), neon, drawing_text("jade", 200, 1000)]
-  tab = open_with("gallery", list_text("drawings", drawings))
+  tab = open_with_stored([("gallery", list_text("drawings", drawings))])
   expect cards(tab) == ["Drawing 2: 1 swing, 200,000 grains", "Drawing 1: 1 swing, 100,000 grains"]
   expect tab.texts(css(".unreadable")) == ["1 drawing can't be read."]
   expect tab.count(css(".toast")) == 0
 
-  tab.click(css("li:last-child [aria-label='Delete']"))
+  delete(tab, 2)
   tab.click("Free drawing")
-  for _ in 0..2 { pour(tab, [0, 0, 230, 0, 0]) }
+  for _ in 0..2 { pour(tab, down) }
   tab.click("Save")
   tab.reload()
   expect cards(tab) == ["Drawing 2: 2 swings, 400,000 grains", "Drawing 1: 1 swing, 200,000 grains"]
@@ -47,17 +39,17 @@ test "a drawing with an unknown lamp hides no other, and outlasts a deletion and
 
 test "a bad record costs only its own puzzle" {
   progress = `{"best":[[1,0],[2,9],[3,2]]}`
-  tab = open_with("progress", progress)
+  tab = open_with_stored([("progress", progress)])
   expect tab.has_text(css(".toast"), "couldn't be read")
   expect solved(tab) == ["Puzzle 1, solved", "Puzzle 3, solved with hints"]
 
   // Its record shows that puzzle 3 has had hints, so it needs no new one to stay helped.
   open_puzzle(tab, 3)
-  pour(tab, [120, 270, 220, 0, 0])
+  pour(tab, bow)
   expect tab.is_visible("Solved!") and tab.is_visible("Puzzle 3, solved with hints")
 
   open_puzzle(tab, 2)
-  pour(tab, [0, -240, 0, 0, 240])
+  pour(tab, halo)
   tab.reload()
   expect solved(tab) == ["Puzzle 1, solved", "Puzzle 2, solved", "Puzzle 3, solved with hints"]
   expect tab.count(css(".toast")) == 0 and tab.stored(:local, "progress.unread") == progress
@@ -86,14 +78,15 @@ test "whatever is wrong with other drawings, the sound ones show, and none is lo
   ]
 
   sound = [3, 2, 1].map(ticks => drawing_text("rose", 5, ticks))
-  tab = open_with("gallery", list_text("drawings", scattered(bad, sound, each(1, 2, 3))))
+  drawings = scattered(bad, sound, each(1, 2, 3))
+  tab = open_with_stored([("gallery", list_text("drawings", drawings))])
   before = [3, 2, 1].map(n => "Drawing {n}: 1 swing, {n}00 grains")
   expect cards(tab) == before
-  tab.click(css("li:nth-child(2) [aria-label='Delete']"))
+  delete(tab, 2)
   tab.click("Keep it")
   expect cards(tab) == before
 
-  for _ in sound { tab.click(css("li:first-child [aria-label='Delete']")) }
+  for _ in sound { delete(tab, 1) }
   tab.reload()
   expect cards(tab).is_empty()
   expect tab.texts(css(".unreadable")) == ["{bad.size} drawings can't be read."]
@@ -103,7 +96,8 @@ test "whatever is wrong with other drawings, the sound ones show, and none is lo
 test "whatever is wrong with other records, the sound ones stand" {
   set_time_limit(2m)
   bad = junk + ["[2,4]", "[2,-1]", "[2]", "[2,0,0]", `["2",0]`, "[2,0.5]", "[1,9]", "[1,3]"]
-  tab = open_with("progress", list_text("best", scattered(bad, ["[1,0]", "[3,2]"], each(1, 2, 3))))
+  records = scattered(bad, ["[1,0]", "[3,2]"], each(1, 2, 3))
+  tab = open_with_stored([("progress", list_text("best", records))])
   expect tab.has_text(css(".toast"), "couldn't be read")
   expect solved(tab) == ["Puzzle 1, solved", "Puzzle 3, solved with hints"]
 }

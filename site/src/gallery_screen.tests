@@ -1,16 +1,13 @@
 import test_tabs { BrowserTab, css, role, wait }
-import ./helpers { aim_of, captions, gallery_text, is_sandy, open_gallery, open_page, pour, tally }
-import ./rules/bench { Swing }
-import ./rules/release { Release }
+import ./helpers {
+  across, aim_of, captions, delete, down, is_sandy, open_gallery, open_page, open_studio,
+  open_with_stored, pour, pour_again, tally,
+}
 
 with test_tabs
 
-const across: List<Int> = [0, 300, 0, 0, 0]
-const down: List<Int> = [0, 0, 230, 0, 0]
-
 fn with_saved(aim: [Int]) -> BrowserTab {
-  tab = open_page()
-  tab.click("Free drawing")
+  tab = open_studio()
   pour(tab, aim)
   tab.click("Save")
   tab
@@ -49,8 +46,7 @@ test "a finished drawing saves itself, and stays deleted" {
 }
 
 test "the same swings under another lamp save themselves too" {
-  tab = open_page()
-  tab.click("Free drawing")
+  tab = open_studio()
   for lamp in ["Amber", "Jade"] {
     tab.click("Release")
     tab.click(lamp)
@@ -63,8 +59,7 @@ test "the same swings under another lamp save themselves too" {
 }
 
 test "a deleted drawing isn't brought back by playing a puzzle, but is by finishing it again" {
-  tab = open_page()
-  tab.click("Free drawing")
+  tab = open_studio()
   for _ in 0..3 { pour(tab, across) }
   tab.click("Gallery")
   tab.click("Delete")
@@ -92,8 +87,7 @@ test "pouring a drawing again doesn't cost the unsaved one that's on the table" 
   tab.click("Sweep")
   pour(tab, down)
   pour(tab, down)
-  tab.click("Gallery")
-  tab.click("Pour it again")
+  pour_again(tab, 1)
   wait(5s)
   expect 40_000 < tally(tab)[1] <= 50_000
   tab.click("Skip to the end")
@@ -123,12 +117,7 @@ test "two tabs save into one gallery" {
 }
 
 test "a large gallery shows its newest drawings first, and the rest on request" {
-  drawings = List.filled_by(13, i => {
-    Drawing { swings: [Swing { release: Release {}, ticks: i + 1 }], lamp: :rose }
-  })
-
-  tab = open_page()
-  tab.store(:local, "gallery", gallery_text(drawings))
+  tab = open_gallery(List.filled_by(13, i => "rose_0.0.0.0.0.{i + 1}"))
   expect captions(tab).size == 12 and captions(tab)[0] == "1 swing, 100 grains"
   tab.click("Show older drawings")
   expect captions(tab).last() == "1 swing, 1,300 grains"
@@ -140,10 +129,8 @@ test "a drawing that the first version saved pours the same grains today" {
   saved = `{"drawings":[{"swings":[{"release":`
     + `{"knot":126,"pull_x":-380,"pull_y":280,"flick_x":600,"flick_y":-600},`
     + `"ticks":2000}],"lamp":"moon"}]}`
-  tab = open_page()
-  tab.store(:local, "gallery", saved)
-  tab.click("Gallery")
-  tab.click("Pour it again")
+  tab = open_with_stored([("gallery", saved)])
+  pour_again(tab, 1)
   wait(3s)
   tab.click("Skip to the end")
   expect tally(tab) == [400_000, 94_145, 105_855]
@@ -151,12 +138,10 @@ test "a drawing that the first version saved pours the same grains today" {
 }
 
 test "pouring a finished drawing again doesn't save it, whatever was on the table before" {
-  tab = open_page()
-  tab.click("Free drawing")
+  tab = open_studio()
   for _ in 0..3 { pour(tab, across) }
   pour(tab, down)
-  tab.click("Gallery")
-  tab.click("Pour it again")
+  pour_again(tab, 1)
   tab.click("Jade")
   tab.click("Skip to the end")
   expect tally(tab) == [0, 600_000, 0] and captions(tab).size == 1
@@ -165,8 +150,7 @@ test "pouring a finished drawing again doesn't save it, whatever was on the tabl
 test "a saved drawing isn't called unsaved because it's only half poured" {
   tab = with_saved(across)
   for _ in 0..2 {
-    tab.click("Gallery")
-    tab.click("Pour it again")
+    pour_again(tab, 1)
     wait(2s)
   }
 
@@ -178,7 +162,7 @@ test "a deleted drawing that's kept after all goes back to its own place" {
   pour(tab, down)
   tab.click("Save")
   before = captions(tab)
-  tab.click(css("li:last-child [aria-label='Delete']"))
+  delete(tab, 2)
   tab.click("Keep it")
   expect captions(tab) == before
 }
@@ -187,7 +171,7 @@ test "of two cards that look alike, just one is deleted, and it goes back to its
   (alike, other) = ("jade_0.300.0.0.0.1", "jade_0.300.0.0.0.2")
   tab = open_gallery([alike, other, alike])
   expect captions(tab) == ["1 swing, 100 grains", "1 swing, 200 grains", "1 swing, 100 grains"]
-  tab.click(css("li:last-child [aria-label='Delete']"))
+  delete(tab, 3)
   expect captions(tab) == ["1 swing, 100 grains", "1 swing, 200 grains"]
   tab.click("Keep it")
   tab.reload()

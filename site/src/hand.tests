@@ -1,6 +1,6 @@
 import test_tabs { BrowserTab, css, wait }
 import ./helpers {
-  aim_of, drag, hold, is_aimed_near, is_bare, is_sandy, open_puzzles, pixel_of, point, pour,
+  across, aim_of, drag, hold, is_aimed_near, is_bare, is_sandy, open_puzzles, pixel_of, point, pour,
   set_aim, tally,
 }
 
@@ -19,7 +19,7 @@ test "a funnel that's pulled aside and let go swings from there" {
   hold(tab, (0.0, -54.0), (300.0, -54.0))
   expect tally(tab)[1] == 0
   tab.pointer_up()
-  expect is_aimed_near(tab, [0, 300, 0, 0, 0])
+  expect is_aimed_near(tab, across)
   wait(21s)
   expect tally(tab)[1] == 200_000
   expect is_sandy(tab, -180.0, 0.0) and is_bare(tab, -180.0, 60.0)

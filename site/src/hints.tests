@@ -1,17 +1,13 @@
 // A solution is helped exactly when its puzzle had had a hint before the funnel was let go.
 import random
 import test_tabs { BrowserTab, css, wait }
-import ./helpers { aim_of, open_puzzle, open_puzzles, pour, says_save_failed, set_aim, solved }
-import ./rules/levels
+import ./helpers {
+  aim_of, answer_to, dismiss_notice, open_puzzle, open_puzzles, pour, pretzel, says_save_failed,
+  set_aim, solved, take_hints, to_and_fro, usual_aim,
+}
 import ./rules/progress { Standing }
 
 with test_tabs
-
-const to_and_fro: List<Int> = [0, 270, -130, 0, 0]
-
-fn take_every_hint(tab: BrowserTab) {
-  for hint in ["knot", "pull", "flick"] { tab.click("Hint: {hint}") }
-}
 
 fn release_then_take_hint() -> BrowserTab {
   tab = open_puzzles()
@@ -25,13 +21,13 @@ fn release_then_take_hint() -> BrowserTab {
 test "hints outlast a reload, solve nothing, and count for their own puzzle alone" {
   tab = open_puzzles()
   open_puzzle(tab, 8)
-  take_every_hint(tab)
+  take_hints(tab, 3)
   tab.reload()
   expect tab.is_visible("Draw with a swing") and solved(tab).is_empty()
 
   open_puzzle(tab, 8)
-  expect aim_of(tab) == [0, -80, 220, 0, 0] and tab.is_visible("Hint: knot")
-  pour(tab, [60, 310, 0, 0, 240])
+  expect aim_of(tab) == usual_aim and tab.is_visible("Hint: knot")
+  pour(tab, pretzel)
   open_puzzle(tab, 1)
   pour(tab, to_and_fro)
   expect solved(tab) == ["Puzzle 1, solved", "Puzzle 8, solved with hints"]
@@ -43,7 +39,7 @@ test "a hint that's taken while the answer pours doesn't count, and nor do later
   expect solved(tab) == ["Puzzle 1, solved"]
 
   open_puzzle(tab, 1)
-  take_every_hint(tab)
+  take_hints(tab, 3)
   pour(tab, to_and_fro)
   expect tab.is_visible("Solved!")
   tab.reload()
@@ -85,7 +81,7 @@ test "such a hint is stored by itself once there's room, for other tabs to count
   first.set_storage_full(true)
   first.click("Hint: knot")
   expect says_save_failed(first)
-  first.click(css("[role=alert] button", text: "Dismiss"))
+  dismiss_notice(first)
   wait(5s)
   expect not says_save_failed(first)
   first.set_storage_full(false)
@@ -103,7 +99,6 @@ test "whatever two tabs do, a puzzle is unaided just if an answer was let go bef
   var rng = random.new(each(1, 2))
   tabs = [open_puzzles(), open_puzzles()]
   for number in 1..=6 {
-    aim = levels.level(number).release
     for tab in tabs { open_puzzle(tab, number) }
 
     // `earning` has what each tab's swing will earn, if it's left to finish.
@@ -120,7 +115,7 @@ test "whatever two tabs do, a puzzle is unaided just if an answer was let go bef
           is_hinted = true
         }
         :release => if earning[who] is none {
-          set_aim(tab, [aim.knot, aim.pull_x, aim.pull_y, aim.flick_x, aim.flick_y])
+          set_aim(tab, answer_to(number))
           tab.press("r")
           earning[who] = if is_hinted { Standing.helped } else { Standing.unaided }
         }

@@ -1,7 +1,6 @@
 // The player sees the sand that a press pours, however far the window had to be scrolled for it.
 import test_tabs { BoundingBox, BrowserTab, css, wait }
-import ./helpers { gallery_text, is_inside, open_in_window, open_puzzle }
-import ./rules/drawing
+import ./helpers { gallery_text, is_inside, on_card, open_in_window, open_puzzle, pour_again }
 
 with test_tabs
 
@@ -23,11 +22,8 @@ fn expect_clear_of_glass(tab: BrowserTab, control: Str, window: BoundingBox) {
 }
 
 fn store_eight_drawings(tab: BrowserTab) {
-  drawings = List.filled_by(8, i => {
-    drawing.from_code("jade_60.310.0.0.240.{2000 - i}") else panic("the code is sound")
-  })
-
-  tab.store(:local, "gallery", gallery_text(drawings))
+  codes = List.filled_by(8, i => "jade_60.310.0.0.240.{2000 - i}")
+  tab.store(:local, "gallery", gallery_text(codes))
 }
 
 test "a short phone keeps the whole glass in sight, and each slider can be reached" {
@@ -55,7 +51,7 @@ test "a short phone keeps the whole glass in sight, and each slider can be reach
   for button in ["Free drawing", "Release"] { tab.tap(button) }
   expect_clear_of_glass(tab, "Skip to the end", window)
   tab.tap("Gallery")
-  tab.tap(css("li:nth-child(6) [aria-label='Pour it again']"))
+  tab.tap(on_card(6, "Pour it again"))
   expect_glass_in(tab, window)
 }
 
@@ -87,8 +83,7 @@ test "whatever the window and however it's scrolled, a press leaves the glass in
       tab.click("Puzzles")
       press_after_scrolling(tab, css(".tries button"), distance)
       expect_glass_in(tab, window)
-      tab.click("Gallery")
-      tab.click(css("li:nth-child({2 + 2 * i}) [aria-label='Pour it again']"))
+      pour_again(tab, 2 + 2 * i)
       expect_glass_in(tab, window)
       tab.click("Skip to the end")
       wait(11s)

@@ -1,5 +1,5 @@
 import test_tabs { css, open_blank_tab, wait }
-import ./helpers { color, drag, is_aimed_near, open_page, pour, tally }
+import ./helpers { color, drag, is_aimed_near, open_page, pour, tally, to_and_fro }
 
 with test_tabs
 
@@ -33,7 +33,7 @@ test "taking the funnel on the first screen starts a free drawing" {
 test "someone who has solved a puzzle comes back to the next one" {
   tab = open_page()
   tab.click("Play the puzzles")
-  pour(tab, [0, 270, -130, 0, 0])
+  pour(tab, to_and_fro)
   tab.reload()
   expect tab.texts(css("h2")) == ["2. Halo"]
 }

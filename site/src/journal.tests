@@ -2,8 +2,8 @@
 import random
 import test_tabs { BrowserTab, css, wait }
 import ./helpers {
-  aim_of, captions, listed, open_after_near_misses, open_page, open_puzzle, open_puzzles, pour,
-  says_save_failed, scores, set_aim, solved, tally,
+  aim_of, captions, listed, near_miss, open_after_near_misses, open_page, open_puzzle, open_puzzles,
+  pour, says_save_failed, scores, set_aim, solved, tally, usual_aim,
 }
 
 with test_tabs
@@ -18,14 +18,14 @@ test "tries outlast a reload, and the puzzle still opens on clean glass with the
   expect listed(tab).is_empty()
   open_puzzle(tab, 12)
   expect listed(tab) == before
-  expect tally(tab) == [200_000, 0, 0] and aim_of(tab) == [0, -80, 220, 0, 0]
+  expect tally(tab) == [200_000, 0, 0] and aim_of(tab) == usual_aim
 }
 
 test "a try that there was no room for is saved with the next, beside another tab's" {
   set_time_limit(2m)
   first = open_puzzles()
   first.set_storage_full(true)
-  pour(first, [0, 270, -100, 0, 0])
+  pour(first, near_miss)
   expect scores(first) == ["93% best"] and says_save_failed(first)
   expect first.is_visible("Some tries aren't saved yet.")
   first.set_storage_full(false)

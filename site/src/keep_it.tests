@@ -1,7 +1,7 @@
 // Deletions can be taken back in any order.
 import random
 import test_tabs { BrowserTab, css }
-import ./helpers { bulb, delete, lamps, open_gallery, open_page }
+import ./helpers { bulb, delete, lamps, open_gallery, open_page, pour_again }
 import ./rules/lamp { Lamp }
 
 with test_tabs
@@ -76,7 +76,7 @@ test "whatever is saved or relit meanwhile, and whether or not there's room, eac
   })
 
   tab = open_gallery(model.map(hung => "{hung.lamp.lower_ascii()}_0.9.0.0.0.{hung.ticks}"))
-  tab.click(css("li:first-child [aria-label='Pour it again']"))
+  pour_again(tab, 1)
   for button in ["Skip to the end", "Gallery"] { tab.click(button) }
 
   // These are the numbers of the cards that have a toast, with the oldest toast first.

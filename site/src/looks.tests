@@ -1,6 +1,8 @@
 // What a player needs is in view together, and nothing lies over anything else.
 import test_tabs { BoundingBox, BrowserTab, css }
-import ./helpers { is_inside, near_misses, open_in_window, open_puzzle, pour, scores }
+import ./helpers {
+  is_inside, near_misses, open_in_window, open_puzzle, pour, scores, take_hints, to_and_fro,
+}
 
 with test_tabs
 
@@ -30,7 +32,7 @@ fn crowd(tab: BrowserTab) {
 
   // This lays tens of thousands of grains in patch F.
   pour(tab, [0, 0, -60, 0, 0])
-  for hint in ["knot", "pull"] { tab.click("Hint: {hint}") }
+  take_hints(tab, 2)
   expect scores(tab).size == 11 and scores(tab)[10] == "98% best"
   expect tab.is_visible("The knot and the ring are set. Only the flick is left.")
 }
@@ -59,10 +61,10 @@ test "the longest panel still fits at 1280 by 800 while a solution isn't saved" 
   tab = open_in_window(1280, 800, has_touch: each(false, true))
   tab.set_storage_full(true)
   open_puzzle(tab, 1)
-  pour(tab, [0, 270, -130, 0, 0])
+  pour(tab, to_and_fro)
   open_puzzle(tab, 12)
   pour(tab, [0, 0, -60, 0, 0])
-  for hint in ["knot", "pull"] { tab.click("Hint: {hint}") }
+  take_hints(tab, 2)
   expect tab.is_visible("Some solutions aren't saved yet.")
   expect_to_fit(tab, laptop)
 }
@@ -100,7 +102,7 @@ test "nothing on a gallery's card overlaps or is cut off on a phone" {
 test "the sliders stay put on a phone as a long hint's words go" {
   tab = open_in_window(320, 2000, has_touch: true)
   open_puzzle(tab, 8)
-  for hint in ["knot", "pull"] { tab.click("Hint: {hint}") }
+  take_hints(tab, 2)
   before = tab.bounding_box(css(".sliders"))
   tab.type("Pull down", "1")
   expect tab.texts(css(".hint")) == [""] and tab.bounding_box(css(".sliders")) == before

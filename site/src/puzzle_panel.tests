@@ -1,7 +1,7 @@
 import test_tabs { BrowserTab, css, wait }
 import ./helpers {
-  aim_of, choose, drag, near_misses, open_after_near_misses, open_page, open_puzzle, open_puzzles,
-  pour, scores, set_aim, solved,
+  aim_of, choose, near_miss, near_misses, open_page, open_puzzle, open_puzzles, pour, pretzel,
+  scores, set_aim, solved, take_hints, to_and_fro,
 }
 
 with test_tabs
@@ -32,14 +32,14 @@ test "each try is compared with the best before it, and the first with nothing" 
 test "the differences stay until the glass changes, and no longer" {
   set_time_limit(2m)
   tab = open_puzzles()
-  for _ in 0..2 { pour(tab, [0, 270, -100, 0, 0]) }
+  for _ in 0..2 { pour(tab, near_miss) }
   same = List<Text>.filled(4, "same as best")
   expect gains(tab) == same
 
   // A new aim, another screen and another tab's better try all leave the glass as it is.
   tab.type("Pull down", "-90")
   for button in ["Free drawing", "Release", "Skip to the end", "Puzzles"] { tab.click(button) }
-  pour(open_puzzles(), [0, 270, -130, 0, 0])
+  pour(open_puzzles(), to_and_fro)
   expect gains(tab) == same
 
   for button in ["Release", "Catch"] {
@@ -48,7 +48,7 @@ test "the differences stay until the glass changes, and no longer" {
     expect gains(tab).is_empty()
   }
 
-  pour(tab, [0, 270, -130, 0, 0])
+  pour(tab, to_and_fro)
   expect gains(tab) == same
   open_puzzle(tab, 12)
   expect gains(tab).is_empty()
@@ -85,12 +85,12 @@ test "a hint's words go when an earlier try is chosen, and Show again makes them
   tab = open_page()
   open_puzzle(tab, 8)
   pour(tab, [60, 200, 0, 0, 100])
-  for hint in ["knot", "pull", "flick"] { tab.click("Hint: {hint}") }
+  take_hints(tab, 3)
   expect words_shown(tab) == all_is_set
   choose(tab, "18%")
   expect words_shown(tab) == ""
   tab.click("Show again")
-  expect aim_of(tab) == [60, 310, 0, 0, 240] and words_shown(tab) == all_is_set
+  expect aim_of(tab) == pretzel and words_shown(tab) == all_is_set
   for button in ["Release", "Skip to the end"] { tab.click(button) }
   expect solved(tab) == ["Puzzle 8, solved with hints"]
 }
@@ -117,13 +117,12 @@ test "whichever parts of the aim are wrong, a hint's words show just when they'r
 
   // The hints set the first one, three and five of the aim's numbers.
   (hints, words, parts_set) = each((1, knot_is_set, 1), (2, pull_is_set, 3), (3, all_is_set, 5))
-  answer = [60, 310, 0, 0, 240]
   tab = open_page()
   open_puzzle(tab, 8)
-  for _ in 0..hints { tab.click(css(".outcome button")) }
+  take_hints(tab, hints)
   for wrong_parts in reverse 0..32 {
-    aim = List.filled_by(5, i => answer[i] + ((wrong_parts >> i) & 1))
+    aim = List.filled_by(5, i => pretzel[i] + ((wrong_parts >> i) & 1))
     set_aim(tab, aim)
-    expect words_shown(tab) == if aim[..parts_set] == answer[..parts_set] { words } else { "" }
+    expect words_shown(tab) == if aim[..parts_set] == pretzel[..parts_set] { words } else { "" }
   }
 }

@@ -1,11 +1,12 @@
 import test_tabs { BrowserTab, css, wait }
-import ./helpers { aim_of, color, drag, open_puzzles, outcome, pour, set_aim, tally }
+import ./helpers {
+  aim_of, color, drag, near_miss, open_puzzles, open_with_stored, outcome, pour, pretzel, set_aim,
+  take_hints, tally, to_and_fro,
+}
 import ./rules/bench { poured }
 import ./rules/release { Release }
 
 with test_tabs
-
-const to_and_fro: List<Int> = [0, 270, -130, 0, 0]
 
 fn title(tab: BrowserTab) -> Text { tab.texts(css("h2")).join("") }
 
@@ -62,7 +63,7 @@ test "the verdict gives a score once the funnel is empty, and not before" {
   tab = open_puzzles()
   score = css(".outcome strong")
   expect tab.count(score) == 0
-  pour(tab, [0, 270, -100, 0, 0])
+  pour(tab, near_miss)
   expect tab.texts(score) == ["93%"]
   pour(tab, to_and_fro)
   expect tab.texts(score) == ["100%"]
@@ -106,7 +107,7 @@ test "three hints give the answer, and the puzzle is marked as helped" {
   tab.click("Hint: pull")
   expect aim_of(tab) == [60, 310, 0, 0, 0]
   tab.click("Hint: flick")
-  expect aim_of(tab) == [60, 310, 0, 0, 240]
+  expect aim_of(tab) == pretzel
   tab.type("Knot", "5")
   tab.click("Show again")
   pour(tab, aim_of(tab))
@@ -127,15 +128,13 @@ test "changing puzzles in the middle of a swing leaves nothing of it" {
 }
 
 test "progress that the first version saved leads on to the same wild puzzle today" {
-  tab = open_puzzles()
-  tab.store(:local, "progress", `{"best":[[1,0],[3,2],[14,0]]}`)
-  tab.reload()
+  tab = open_with_stored([("progress", `{"best":[[1,0],[3,2],[14,0]]}`)])
   expect tab.is_visible("Puzzle 1, solved") and tab.is_visible("Puzzle 3, solved with hints")
   tab.click("Wild puzzles")
   expect title(tab) == "13. Wild Swing"
   expect tab.texts(css(".darken .muted"))
     == ["of 1,000", "of 2,400", "of 3,000", "of 1,000", "of 800"]
-  for hint in ["knot", "pull", "flick"] { tab.click("Hint: {hint}") }
+  take_hints(tab, 3)
   expect aim_of(tab) == [41, 227, -210, 238, 85]
 
   // Nothing is skipped, so all of this sand is poured a frame at a time.

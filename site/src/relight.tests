@@ -1,8 +1,10 @@
 // A drawing's lamp is chosen on its card.
 import test_tabs { BrowserTab, becomes_true, css, role, wait }
 import ./helpers {
-  bulb, captions, color, is_sandy, lamps, open_gallery, open_page, pour, says_save_failed, tally,
+  across, bulb, captions, color, down, is_sandy, lamps, on_card, open_gallery, open_page, pour,
+  pour_again, says_save_failed, tally,
 }
+import ./rules/lamp { Lamp }
 
 with test_tabs
 
@@ -21,13 +23,13 @@ fn is_green(tab: BrowserTab, name: Str) -> Bool {
 
 fn download(tab: BrowserTab, place: Int) -> List<u8> {
   before = tab.downloads().size
-  tab.click(css("li:nth-child({place}) [aria-label='Download a picture']"))
+  tab.click(on_card(place, "Download a picture"))
   expect becomes_true(10s, () => tab.downloads().size > before)
   tab.downloads()[before].body
 }
 
 fn copy_link(tab: BrowserTab, place: Int) -> Text {
-  tab.click(css("li:nth-child({place}) [aria-label='Copy a link']"))
+  tab.click(on_card(place, "Copy a link"))
   wait(1s)
   (_, query) = (tab.copied() else "").cut('?')
   "?{query else ""}"
@@ -61,6 +63,16 @@ test "a relit drawing keeps its place, number and caption, in other tabs and aft
   }
 }
 
+test "a card glows in its own lamp's color" {
+  tab = open_gallery(codes)
+  chosen = each(Lamp.all)
+  tab.click(bulb(2, chosen.label))
+  for i, lamp in [Lamp.rose, chosen, :amber] {
+    style = tab.attribute(css(".gallery li:nth-child({i + 1})"), "style") else ""
+    expect style.contains(lamp.glow)
+  }
+}
+
 test "the link and the download have the new lamp, and an earlier link has the old one" {
   set_time_limit(2m)
   tab = open_gallery(codes)
@@ -87,7 +99,7 @@ test "a relit drawing pours the same grains again, under its new lamp" {
   tab = open_gallery(codes)
   chosen = each("Rose", "Moon")
   tab.click(bulb(3, chosen))
-  tab.click(css("li:first-child [aria-label='Pour it again']"))
+  pour_again(tab, 1)
   tab.click("Skip to the end")
   expect tab.attribute(chosen, "aria-pressed") == "true" and tab.is_disabled("Saved")
   expect tally(tab) == [350_000, 201_168, 48_832]
@@ -159,16 +171,11 @@ fn table_lamp(tab: BrowserTab) -> Text {
   tab.texts(css(".lamps [aria-pressed='true']")).join("")
 }
 
-fn pour_again(tab: BrowserTab, place: Int) {
-  tab.click("Gallery")
-  tab.click(css("li:nth-child({place}) [aria-label='Pour it again']"))
-}
-
 test "the free table's lamp changes with its own drawing's, and it's still called saved" {
   set_time_limit(2m)
   tab = open_gallery(codes)
   tab.click("Free drawing")
-  for _ in 0..3 { pour(tab, [0, 300, 0, 0, 0]) }
+  for _ in 0..3 { pour(tab, across) }
   expect lamps(tab) == ["Amber", "Rose", "Amber", "Amber"]
   tab.click(bulb(4, "Rose"))
   tab.click(bulb(1, "Moon"))
@@ -197,7 +204,7 @@ test "a table with another lamp, with more swings or in another tab is left alon
   tab.click("Skip to the end")
   difference = each("lamp", "swing", "tab")
   if difference == "lamp" { tab.click("Moon") }
-  if difference == "swing" { pour(tab, [0, 0, 230, 0, 0]) }
+  if difference == "swing" { pour(tab, down) }
   before = (table_lamp(tab), tally(tab))
   chooser = if difference == "tab" { open_page() } else { tab }
   chooser.click("Gallery")

@@ -1,24 +1,24 @@
 // A save that fails is made good by the next, and takes nothing from another tab.
 import random
-import test_tabs { BrowserTab, css, wait }
-import ./helpers { captions, open_page, open_puzzle, pour, says_save_failed, solved }
+import test_tabs { BrowserTab, wait }
+import ./helpers {
+  across, answer_to, captions, delete, down, halo, lamps, open_page, open_puzzle, open_studio, pour,
+  pretzel, says_save_failed, solved, to_and_fro,
+}
 import ./rules/lamp { Lamp }
-import ./rules/levels
 
 with test_tabs
 
 test "a drawing that there was no room for is saved later, beside another tab's" {
-  first = open_page()
-  first.click("Free drawing")
-  pour(first, [0, 300, 0, 0, 0])
+  first = open_studio()
+  pour(first, across)
   first.set_storage_full(true)
   first.click("Save")
   expect says_save_failed(first)
   first.set_storage_full(false)
 
-  second = open_page()
-  second.click("Free drawing")
-  for _ in 0..2 { pour(second, [0, 0, 230, 0, 0]) }
+  second = open_studio()
+  for _ in 0..2 { pour(second, down) }
   second.click("Save")
 
   first.click("Save")
@@ -35,16 +35,16 @@ test "a solution that there was no room for is saved with the next, beside anoth
   first = open_page()
   first.set_storage_full(true)
   open_puzzle(first, 1)
-  pour(first, [0, 270, -130, 0, 0])
+  pour(first, to_and_fro)
   expect says_save_failed(first)
   first.set_storage_full(false)
 
   second = open_page()
   open_puzzle(second, 8)
-  pour(second, [60, 310, 0, 0, 240])
+  pour(second, pretzel)
 
   open_puzzle(first, 2)
-  pour(first, [0, -240, 0, 0, 240])
+  pour(first, halo)
   for tab in [open_page(), first, second] {
     expect solved(tab) == ["Puzzle 1, solved", "Puzzle 2, solved", "Puzzle 8, solved"]
     expect not says_save_failed(tab)
@@ -58,14 +58,6 @@ fn open_with_swing() -> BrowserTab {
   tab
 }
 
-fn lamps_shown(tab: BrowserTab) -> List<Text> {
-  tab.click("Gallery")
-  List.filled_by(tab.count(css(".gallery li")), i => {
-    style = tab.attribute(css(".gallery li:nth-child({i + 1})"), "style") else ""
-    Lamp.all.first_where(lamp => style.contains(lamp.glow))?.name else panic("it has a lamp")
-  })
-}
-
 test "a save takes in what a frozen tab has missed" {
   tab = open_with_swing()
   tab.click("Save")
@@ -75,17 +67,16 @@ test "a save takes in what a frozen tab has missed" {
   tab.store(:local, "gallery", with_amber.replace("amber", "rose"), is_heard: false)
   tab.click("Moon")
   tab.click("Save")
-  expect lamps_shown(open_page()) == ["moon", "rose"]
+  expect lamps(open_page()) == ["Moon", "Rose"]
 }
 
 test "a frozen tab can save a drawing again, having missed its deletion" {
-  tab = open_page()
-  tab.click("Free drawing")
-  for _ in 0..3 { pour(tab, [0, 300, 0, 0, 0]) }
+  tab = open_studio()
+  for _ in 0..3 { pour(tab, across) }
   tab.store(:local, "gallery", `{"drawings":[]}`, is_heard: false)
   tab.click("Undo")
-  pour(tab, [0, 300, 0, 0, 0])
-  expect tab.is_visible("Saved") and lamps_shown(open_page()) == ["amber"]
+  pour(tab, across)
+  expect tab.is_visible("Saved") and lamps(open_page()) == ["Amber"]
 }
 
 test "a drawing that failed here, and that another tab has saved and deleted, stays deleted" {
@@ -98,12 +89,12 @@ test "a drawing that failed here, and that another tab has saved and deleted, st
   second.click("Delete")
   first.click("Jade")
   first.click("Save")
-  expect lamps_shown(second) == ["jade"]
+  expect lamps(second) == ["Jade"]
 }
 
 // A wish is whether a tab wants a drawing in the gallery.
 fn granted(wishes: Map<Text, Bool>, stored: [Text]) -> List<Text> {
-  Lamp.all.map(lamp => Text(lamp.name)).filter(name => wishes.get(name) else stored.has(name))
+  Lamp.all.map(lamp => Text(lamp.label)).filter(name => wishes.get(name) else stored.has(name))
 }
 
 test "two tabs that save and delete as room comes and goes lose nothing, and bring nothing back" {
@@ -116,18 +107,19 @@ test "two tabs that save and delete as room comes and goes lose nothing, and bri
     (who, lamp, is_full) = (rng.below(2), Lamp.all[rng.below(3)], rng.below(2) == 0)
     tab = tabs[who]
     tab.set_storage_full(is_full)
-    is_shown = lamps_shown(tab).has(lamp.name)
+    at = lamps(tab).find(lamp.label)
+    is_shown = at is not none
     saves: List<Bool> = if is_shown and rng.below(3) == 0 { [false, true] } else { [not is_shown] }
     for is_wanted in saves {
       if not is_wanted {
-        tab.click(css("li[style*='{lamp.glow}'] [aria-label='Delete']"))
+        delete(tab, 1 + (at else panic("it's shown")))
       } else if is_shown {
         tab.click("Keep it")
       } else {
         for button in ["Free drawing", lamp.label, "Save"] { tab.click(button) }
       }
 
-      wishes[who][lamp.name] = is_wanted
+      wishes[who][lamp.label] = is_wanted
       if not is_full { expect not says_save_failed(tab) }
       if not says_save_failed(tab) { stored = granted(wishes[who], stored) }
 
@@ -136,10 +128,10 @@ test "two tabs that save and delete as room comes and goes lose nothing, and bri
     }
 
     if tab.is_visible("Keep it") { wait(11s) }
-    in_order = lamps_shown(onlooker)
+    in_order = lamps(onlooker)
     expect in_order.sorted() == stored.sorted()
     for i, other in tabs {
-      shown = lamps_shown(other)
+      shown = lamps(other)
       expect shown.sorted() == granted(wishes[i], stored).sorted()
       if wishes[i].is_empty() { expect shown == in_order }
     }
@@ -156,8 +148,7 @@ test "two tabs that solve puzzles as room comes and goes lose none of them" {
     (who, is_full) = (rng.below(2), rng.below(2) == 0)
     tabs[who].set_storage_full(is_full)
     open_puzzle(tabs[who], number)
-    aim = levels.level(number).release
-    pour(tabs[who], [aim.knot, aim.pull_x, aim.pull_y, aim.flick_x, aim.flick_y])
+    pour(tabs[who], answer_to(number))
     unsaved[who].push(number)
     if not is_full { stored.append(replace(edit unsaved[who], [])) }
 

@@ -1,11 +1,10 @@
 import test_tabs { becomes_true, css, wait }
-import ./helpers { aim_of, color, is_sandy, open_page, pour, tally }
+import ./helpers { aim_of, color, is_sandy, open_page, open_studio, pour, tally }
 
 with test_tabs
 
 test "a copied link pours the same drawing in another browser" {
-  tab = open_page()
-  tab.click("Free drawing")
+  tab = open_studio()
   tab.click("Jade")
   pour(tab, [0, 380, 0, 0, 0])
   pour(tab, [61, -300, 60, 120, -230])

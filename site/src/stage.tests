@@ -1,8 +1,8 @@
 import math
-import test_tabs { BrowserTab, TestColor, css, open_blank_tab, wait }
+import test_tabs { BrowserTab, TestColor, css, wait }
 import ./helpers {
-  choose, color, drag, is_aimed_near, is_bare, open_after_near_misses, open_puzzles, point, pour,
-  set_aim, tally,
+  across, bow, choose, color, drag, is_aimed_near, is_bare, open_after_near_misses, open_in_window,
+  open_puzzles, open_studio, point, pour, set_aim, tally,
 }
 import ./rules/levels
 import ./rules/vector { Vector }
@@ -15,14 +15,8 @@ fn is_green(seen: TestColor) -> Bool { seen.g > seen.r + 60 and seen.g > seen.b 
 
 fn is_red(seen: TestColor) -> Bool { seen.r > seen.g + 100 }
 
-fn open_blank_glass() -> BrowserTab {
-  tab = open_puzzles()
-  tab.click("Free drawing")
-  tab
-}
-
 test "the guide, the ring and the arrow are drawn from the aim" {
-  tab = open_blank_glass()
+  tab = open_studio()
   set_aim(tab, [0, 200, 100, 0, -200])
   expect is_ink(color(tab, 213.0, 100.0))
 
@@ -34,7 +28,7 @@ test "the guide, the ring and the arrow are drawn from the aim" {
 }
 
 test "the knot is drawn at its depth on the cord" {
-  tab = open_blank_glass()
+  tab = open_studio()
   tab.click("2 : 1")
 
   // The cord looks 316 long from -424, and three quarters of it is above the knot.
@@ -44,9 +38,9 @@ test "the knot is drawn at its depth on the cord" {
 }
 
 test "the sand sinks in the funnel as it's poured" {
-  tab = open_blank_glass()
+  tab = open_studio()
   expect color(tab, 0.0, -60.0).b < 100
-  for _ in 0..2 { pour(tab, [0, 300, 0, 0, 0]) }
+  for _ in 0..2 { pour(tab, across) }
   wait(1s)
   expect color(tab, 0.0, -42.0).b < 100 and color(tab, 0.0, -74.0).b > 200
 }
@@ -64,7 +58,7 @@ test "an empty funnel and its cord are faint until it's taken hold of" {
   tab.click(screen)
   for _ in 0..swings {
     expect is_rig_solid(tab) == [true, true]
-    pour(tab, [0, 300, 0, 0, 0])
+    pour(tab, across)
   }
 
   expect is_rig_solid(tab) == [false, false]
@@ -91,7 +85,7 @@ test "each patch to darken is shaded where it's judged, and its rim turns green 
     expect is_bare(tab, center.x - 34.0, center.y)
   }
 
-  pour(tab, [120, 270, 220, 0, 0])
+  pour(tab, bow)
   for center in centers { expect is_green(color(tab, center.x - 28.0, center.y)) }
 }
 
@@ -111,16 +105,9 @@ test "only a patch that's met has any green on it, however nearly full the other
   expect patches[..5].map(patch => green_places(tab, patch.spot.center())) == [0, 0, 12, 0, 12]
 }
 
-fn open_in_window(width: Int, height: Int, pixel_ratio: F64) -> BrowserTab {
-  tab = open_blank_tab()
-  tab.resize(width, height, pixel_ratio: pixel_ratio)
-  tab.visit("/")
-  tab.click("Free drawing")
-  tab
-}
-
 test "the table isn't stretched in a window that's as wide as a new canvas" {
-  tab = open_in_window(300, 700, 1.0)
+  tab = open_in_window(300, 700)
+  tab.click("Free drawing")
   expect is_bare(tab, 300.0, -220.0) and is_bare(tab, 300.0, 220.0)
 }
 
@@ -136,7 +123,7 @@ fn has_screens_pixels(tab: BrowserTab, pixel_ratio: F64) -> Bool {
 
 test "a canvas has the screen's pixels both ways, whether it's new or has been resized" {
   set_time_limit(2m)
-  tab = open_blank_glass()
+  tab = open_studio()
   for pixel_ratio in [1.0, 1.25, 2.0] {
     for width in [240, 300, 301, 390, 1280] {
       tab.resize(width, 700, pixel_ratio: pixel_ratio)
@@ -155,10 +142,10 @@ fn dust(tab: BrowserTab) -> List<Int> { List.filled_by(20, i => color(tab, F64(i
 test "a puzzle shows its own grains after the same swing has been made on the free table" {
   set_time_limit(2m)
   tab = open_puzzles()
-  pour(tab, [0, 300, 0, 0, 0])
+  pour(tab, across)
   own = dust(tab)
   tab.click("Free drawing")
-  pour(tab, [0, 300, 0, 0, 0])
+  pour(tab, across)
   expect dust(tab) != own
   tab.click("Puzzles")
   expect dust(tab) == own

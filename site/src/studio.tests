@@ -1,16 +1,10 @@
-import test_tabs { BrowserTab, css, wait }
-import ./helpers { aim_of, color, is_bare, is_sandy, open_page, pour, set_aim, tally }
+import test_tabs { css, wait }
+import ./helpers {
+  across, aim_of, color, down, is_bare, is_sandy, open_studio, pour, set_aim, tally, to_and_fro,
+  usual_aim,
+}
 
 with test_tabs
-
-const across: List<Int> = [0, 300, 0, 0, 0]
-const down: List<Int> = [0, 0, 230, 0, 0]
-
-fn open_studio() -> BrowserTab {
-  tab = open_page()
-  tab.click("Free drawing")
-  tab
-}
 
 test "swings are laid over each other, and Undo takes back the latest" {
   tab = open_studio()
@@ -85,7 +79,7 @@ test "each mode keeps its own table, and a swing waits while it's out of sight" 
   paused = tally(tab)
   tab.click("Puzzles")
   wait(30s)
-  expect tally(tab) == [200_000, 0, 0] and aim_of(tab) == [0, -80, 220, 0, 0]
+  expect tally(tab) == [200_000, 0, 0] and aim_of(tab) == usual_aim
   tab.click("Free drawing")
   expect tally(tab) == paused and aim_of(tab) == across
   wait(16s)
@@ -94,7 +88,7 @@ test "each mode keeps its own table, and a swing waits while it's out of sight" 
 
 test "a free drawing doesn't solve a puzzle" {
   tab = open_studio()
-  for _ in 0..3 { pour(tab, [0, 270, -130, 0, 0]) }
+  for _ in 0..3 { pour(tab, to_and_fro) }
   tab.click("Puzzles")
   expect tab.count(css(".picker .unsolved")) == 12
 }

@@ -1,16 +1,18 @@
-import test_tabs { BrowserTab, css, wait }
-import ./helpers { listed, open_puzzle, open_puzzles, pour, scores, set_aim, solved }
+import test_tabs { css, wait }
+import ./helpers {
+  listed, near_miss, open_puzzle, open_puzzles, pour, scores, set_aim, solved, to_and_fro,
+}
 
 with test_tabs
 
 test "an empty list says what it's for, and only a puzzle has one" {
   tab = open_puzzles()
   expect tab.has_text(css(".tries"), "scored and kept here") and listed(tab).is_empty()
-  pour(tab, [0, 270, -100, 0, 0])
+  pour(tab, near_miss)
   expect not tab.has_text(css(".tries"), "scored and kept here")
 
   tab.click("Free drawing")
-  for _ in 0..3 { pour(tab, [0, 270, -130, 0, 0]) }
+  for _ in 0..3 { pour(tab, to_and_fro) }
   expect tab.count(css(".tries")) == 0
   tab.click("Puzzles")
   expect listed(tab) == ["93% best knot 0 pull 270, -100 flick 0, 0"]
@@ -37,11 +39,11 @@ fn half_marks(from: Int, down_to: Int) -> List<Text> {
 test "the list has the ten latest tries and then the best, which is the newest among equals" {
   set_time_limit(3m)
   tab = open_puzzles()
-  pour(tab, [0, 270, -100, 0, 0])
+  pour(tab, near_miss)
   for pull in 1..=12 { pour(tab, [0, pull, 0, 0, 0]) }
   expect listed(tab) == half_marks(12, 3) + ["93% best knot 0 pull 270, -100 flick 0, 0"]
 
-  pour(tab, [0, 270, -130, 0, 0])
+  pour(tab, to_and_fro)
   expect listed(tab) == ["100% best knot 0 pull 270, -130 flick 0, 0"] + half_marks(12, 4)
   pour(tab, [0, -270, 130, 0, 0])
   expect listed(tab)
@@ -52,7 +54,7 @@ test "the list has the ten latest tries and then the best, which is the newest a
 test "a swing that's caught or abandoned is no try, and a try has the aim that was let go" {
   set_time_limit(2m)
   tab = open_puzzles()
-  set_aim(tab, [0, 270, -100, 0, 0])
+  set_aim(tab, near_miss)
   for button in ["Catch", "Puzzle 1"] {
     tab.click("Release")
     wait(5s)
@@ -60,7 +62,7 @@ test "a swing that's caught or abandoned is no try, and a try has the aim that w
     expect listed(tab).is_empty()
   }
 
-  set_aim(tab, [0, 270, -100, 0, 0])
+  set_aim(tab, near_miss)
   tab.click("Release")
   tab.type("Pull down", "-130")
   wait(21s)
@@ -69,7 +71,7 @@ test "a swing that's caught or abandoned is no try, and a try has the aim that w
 
 test "a swing that waits behind another screen is a try when it ends" {
   tab = open_puzzles()
-  set_aim(tab, [0, 270, -100, 0, 0])
+  set_aim(tab, near_miss)
   for button in ["Release", "Free drawing", "Release", "Skip to the end", "Puzzles"] {
     tab.click(button)
   }

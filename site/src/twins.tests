@@ -1,7 +1,9 @@
 // Changing lamps loses no card, though some have the same swings and tabs change them together.
 import random
-import test_tabs { BrowserTab, css, wait }
-import ./helpers { bulb, captions, delete, lamps, open_gallery, open_page, says_save_failed }
+import test_tabs { BrowserTab, wait }
+import ./helpers {
+  bulb, captions, delete, lamps, open_gallery, open_page, pour_again, says_save_failed,
+}
 import ./rules/lamp { Lamp }
 
 with test_tabs
@@ -10,7 +12,7 @@ const swing = "_0.300.0.0.0.1"
 
 // Puts a card's drawing on the free table, and comes back to the gallery.
 fn lay_out(tab: BrowserTab, place: Int) {
-  tab.click(css("li:nth-child({place}) [aria-label='Pour it again']"))
+  pour_again(tab, place)
   wait(1s)
   tab.click("Gallery")
 }

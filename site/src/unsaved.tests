@@ -1,13 +1,14 @@
 // A drawing that isn't in the gallery is never lost without a word, however it came to be unsaved.
 import json
-import test_tabs { BrowserTab, css, open_blank_tab, wait }
-import ./helpers { asks_before_leaving, drag, gallery_text, open_page, pour }
-import ./rules/drawing { Drawing }
+import test_tabs { BrowserTab, wait }
+import ./helpers {
+  across, asks_before_leaving, delete, drag, gallery_text, lamps, open_studio, open_with_stored,
+  pour, pour_again,
+}
 import ./rules/gallery { Gallery }
 
 with test_tabs
 
-const across: List<Int> = [0, 300, 0, 0, 0]
 const swing_across = "_0.300.0.0.0.2000"
 
 // The ways that the free table can come to hold such a drawing.
@@ -23,12 +24,9 @@ fn Unsaved.code(self) -> Text { @lamp + swing_across.repeat(@swings) }
 
 // The gallery has one other drawing, to pour in its place.
 fn open_with(unsaved: Unsaved) -> BrowserTab {
-  other = drawing.from_code("rose_0.0.200.0.0.50") else panic("the code is sound")
-  tab = open_blank_tab()
-  tab.store(:local, "gallery", gallery_text([other]))
   is_from_link = unsaved is :arriving | :linked
-  tab.visit(if is_from_link { "/?drawing={unsaved.code()}" } else { "/" })
-  tab.set_frame_rate(5)
+  address = if is_from_link { "/?drawing={unsaved.code()}" } else { "/" }
+  tab = open_with_stored([("gallery", gallery_text(["rose_0.0.200.0.0.50"]))], address: address)
   tab.click("Free drawing")
   if not is_from_link {
     for _ in 0..unsaved.swings { pour(tab, across) }
@@ -41,7 +39,7 @@ fn open_with(unsaved: Unsaved) -> BrowserTab {
     :relit => tab.click("Jade")
     :deleted => {
       tab.click("Gallery")
-      tab.click(css("li:first-child [aria-label='Delete']"))
+      delete(tab, 1)
       tab.click("Free drawing")
     }
   }
@@ -54,10 +52,7 @@ type Clearing = sweep | other_drawing | button | key | drag
 fn clear_by(tab: BrowserTab, clearing: Clearing) {
   match clearing {
     :sweep => tab.click("Sweep")
-    :other_drawing => {
-      tab.click("Gallery")
-      tab.click(css("li:last-child [aria-label='Pour it again']"))
-    }
+    :other_drawing => pour_again(tab, lamps(tab).size)
     :button => tab.click("Release")
     :key => tab.press("r")
     :drag => drag(tab, (100.0, 150.0), (200.0, 100.0))
@@ -92,8 +87,7 @@ test "the browser asks before any unsaved drawing is left, in or out of sight" {
 
 test "it asks in the middle of a first swing, and from every screen" {
   set_time_limit(2m)
-  tab = open_page()
-  tab.click("Free drawing")
+  tab = open_studio()
   tab.click("Release")
   wait(1s)
   tab.click(each("Intro", "Puzzles", "Free drawing", "Gallery"))

@@ -2,11 +2,10 @@
 import random
 import test_tabs { BrowserTab, css, wait }
 import ./helpers {
-  asks_before_leaving, bulb, delete, dismiss_notice, lamps, open_gallery, open_page, open_puzzle,
-  pour, says_save_failed, solved,
+  answer_to, asks_before_leaving, bow, bulb, delete, dismiss_notice, halo, lamps, open_gallery,
+  open_page, open_puzzle, pour, says_save_failed, solved, to_and_fro,
 }
 import ./rules/lamp { Lamp }
-import ./rules/levels
 
 with test_tabs
 
@@ -24,11 +23,11 @@ fn open_with_two_solutions_waiting() -> BrowserTab {
   tab = open_page()
   tab.set_storage_full(true)
   open_puzzle(tab, 1)
-  pour(tab, [0, 270, -130, 0, 0])
+  pour(tab, to_and_fro)
   dismiss_notice(tab)
   wait(61s)
   open_puzzle(tab, 2)
-  pour(tab, [0, -240, 0, 0, 240])
+  pour(tab, halo)
   tab
 }
 
@@ -45,7 +44,7 @@ test "the puzzles say that solutions aren't saved, until they are" {
   expect says_solutions_wait(tab) and not says_changes_wait(tab)
   tab.set_storage_full(false)
   open_puzzle(tab, 3)
-  pour(tab, [120, 270, 220, 0, 0])
+  pour(tab, bow)
   expect not says_solutions_wait(tab) and not asks_before_leaving(tab)
   expect solved(tab) == ["Puzzle 1, solved", "Puzzle 2, solved", "Puzzle 3, solved"]
 }
@@ -75,8 +74,7 @@ fn take_step(tab: BrowserTab, step: Step, choice: Int) {
   match step {
     :solve => {
       open_puzzle(tab, puzzle)
-      aim = levels.level(puzzle).release
-      pour(tab, [aim.knot, aim.pull_x, aim.pull_y, aim.flick_x, aim.flick_y])
+      pour(tab, answer_to(puzzle))
     }
     :hint => {
       open_puzzle(tab, puzzle)

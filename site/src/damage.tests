@@ -1,7 +1,11 @@
-// A stored drawing or puzzle record that can't be read costs nothing but itself.
+// A stored drawing, puzzle record or try that can't be read costs nothing but itself. Text that's
+// too damaged to divide up is reported, and kept.
 import random
 import test_tabs { BrowserTab, css }
-import ./helpers { bow, captions, delete, down, halo, open_puzzle, open_with_stored, pour, solved }
+import ./helpers {
+  bow, captions, delete, down, halo, open_after_near_misses, open_page, open_puzzle,
+  open_with_stored, pour, scores, solved, to_and_fro,
+}
 
 with test_tabs
 
@@ -100,4 +104,78 @@ test "whatever is wrong with other records, the sound ones stand" {
   tab = open_with_stored([("progress", list_text("best", records))])
   expect tab.has_text(css(".toast"), "couldn't be read")
   expect solved(tab) == ["Puzzle 1, solved", "Puzzle 3, solved with hints"]
+}
+
+test "a damaged try costs nothing else" {
+  set_time_limit(2m)
+  tab = open_after_near_misses()
+  tab.click("Wild puzzles")
+  pour(tab, [41, 200, -210, 238, 85])
+  text = tab.stored(:local, "tries") else ""
+  tab.store(:local, "tries", text.replace(`"knot":61,"pull_x":-280`, `"knot":999,"pull_x":-280`))
+  tab.reload()
+  open_puzzle(tab, 12)
+  expect scores(tab) == ["98% best", "84%"] and tab.count(css(".toast")) == 0
+  tab.click("Wild puzzles")
+  expect scores(tab) == ["98% best"] and captions(tab).is_empty()
+}
+
+test "saved text that's been damaged is no obstacle" {
+  tab = open_with_stored([
+    ("progress", `{"best": {"1": 9}}`),
+    ("gallery", `{"drawings": [{"swings": [{"ticks": -1}]}]}`),
+  ])
+
+  tab.click("Puzzles")
+  expect tab.texts(css("h2")) == ["1. To and Fro"]
+  tab.click("Gallery")
+  expect tab.is_visible("No drawings yet")
+}
+
+test "saved text of the right shape is refused if it breaks a limit" {
+  swing = `{"release":{"knot":0,"pull_x":9,"pull_y":0,"flick_x":0,"flick_y":0},"ticks":2000}`
+  tab = open_page()
+  for (hints, swings, is_sound) in [(3, 3, true), (4, 4, false)] {
+    listed = List.filled(swings, Text(swing)).join(",")
+    tab.store(:local, "progress", "\{\"best\":[[1,{hints}]]}")
+    tab.store(:local, "gallery", `{"drawings":[{"lamp":"rose","swings":[` + listed + "]}]}")
+    tab.reload()
+    tab.click("Puzzles")
+    expect tab.texts(css("h2")) == [if is_sound { "2. Halo" } else { "1. To and Fro" }]
+    tab.click("Gallery")
+    expect tab.is_visible("No drawings yet") != is_sound
+  }
+}
+
+test "a gallery that has a lamp from a later version doesn't vanish without a word" {
+  tab = open_with_stored([("gallery", `{"drawings":[{"swings":[],"lamp":"neon"}]}`)])
+  tab.click("Gallery")
+  expect tab.is_visible("1 drawing can't be read.")
+}
+
+test "whatever the page saves is reported if it can't be read, and its text is kept" {
+  set_time_limit(2m)
+  tab = open_page()
+  solve_and_save(tab, 300)
+  tab.reload()
+  expect not tab.has_text(css("body"), "couldn't be read")
+
+  keys = tab.stored_keys(:local)
+  expect keys.size >= 2
+  for i, key in keys {
+    damaged = (tab.stored(:local, key) else "").first_bytes(9)
+    tab.store(:local, key, damaged)
+    tab.reload()
+    expect tab.has_text(css("body"), "couldn't be read")
+    solve_and_save(tab, 100 + i)
+    expect tab.stored(:local, "{key}.unread") == damaged
+  }
+}
+
+fn solve_and_save(tab: BrowserTab, pull: Int) {
+  open_puzzle(tab, 1)
+  pour(tab, to_and_fro)
+  tab.click("Free drawing")
+  pour(tab, [0, pull, 0, 0, 0])
+  tab.click("Save")
 }

@@ -1,17 +1,10 @@
 import test_tabs { BrowserTab, css, role, wait }
 import ./helpers {
-  across, aim_of, captions, delete, down, is_sandy, open_gallery, open_page, open_studio,
+  across, aim_of, captions, down, open_after_saving, open_gallery, open_page, open_studio,
   open_with_stored, pour, pour_again, tally,
 }
 
 with test_tabs
-
-fn with_saved(aim: [Int]) -> BrowserTab {
-  tab = open_studio()
-  pour(tab, aim)
-  tab.click("Save")
-  tab
-}
 
 // The green of a drawing's picture, at a share of its width and height.
 fn green(tab: BrowserTab, name: Str, x: F64, y: F64) -> Int {
@@ -20,7 +13,7 @@ fn green(tab: BrowserTab, name: Str, x: F64, y: F64) -> Int {
 }
 
 test "saved drawings outlast a reload, and each has its own picture" {
-  tab = with_saved(across)
+  tab = open_after_saving(across)
   expect tab.is_disabled("Saved")
   tab.click("Sweep")
   pour(tab, down)
@@ -74,48 +67,6 @@ test "a deleted drawing isn't brought back by playing a puzzle, but is by finish
   expect captions(tab) == ["3 swings, 600,000 grains"]
 }
 
-test "a deleted drawing can be kept after all" {
-  tab = with_saved(across)
-  tab.click("Gallery")
-  tab.click("Delete")
-  tab.click("Keep it")
-  expect captions(tab).size == 1
-}
-
-test "pouring a drawing again doesn't cost the unsaved one that's on the table" {
-  tab = with_saved(across)
-  tab.click("Sweep")
-  pour(tab, down)
-  pour(tab, down)
-  pour_again(tab, 1)
-  wait(5s)
-  expect 40_000 < tally(tab)[1] <= 50_000
-  tab.click("Skip to the end")
-  expect is_sandy(tab, -150.0, 0.0) and tab.is_disabled("Saved")
-
-  tab.click("Put it back")
-  wait(1s)
-  expect tally(tab) == [200_000, 400_000, 0] and is_sandy(tab, 0.0, 120.0)
-}
-
-test "a drawing isn't called saved when the browser has no room for it" {
-  tab = open_page()
-  tab.set_storage_full(true)
-  tab.click("Free drawing")
-  for _ in 0..3 { pour(tab, across) }
-  expect not tab.has_text(css(".panel"), "Finished and saved.")
-  tab.set_storage_full(false)
-  tab.click("Save")
-  tab.reload()
-  expect captions(tab).size == 1
-}
-
-test "two tabs save into one gallery" {
-  first = with_saved(across)
-  second = with_saved(down)
-  expect captions(first).size == 2 and captions(second).size == 2
-}
-
 test "a large gallery shows its newest drawings first, and the rest on request" {
   tab = open_gallery(List.filled_by(13, i => "rose_0.0.0.0.0.{i + 1}"))
   expect captions(tab).size == 12 and captions(tab)[0] == "1 swing, 100 grains"
@@ -145,35 +96,4 @@ test "pouring a finished drawing again doesn't save it, whatever was on the tabl
   tab.click("Jade")
   tab.click("Skip to the end")
   expect tally(tab) == [0, 600_000, 0] and captions(tab).size == 1
-}
-
-test "a saved drawing isn't called unsaved because it's only half poured" {
-  tab = with_saved(across)
-  for _ in 0..2 {
-    pour_again(tab, 1)
-    wait(2s)
-  }
-
-  expect not tab.is_visible("Put it back")
-}
-
-test "a deleted drawing that's kept after all goes back to its own place" {
-  tab = with_saved(across)
-  pour(tab, down)
-  tab.click("Save")
-  before = captions(tab)
-  delete(tab, 2)
-  tab.click("Keep it")
-  expect captions(tab) == before
-}
-
-test "of two cards that look alike, just one is deleted, and it goes back to its own place" {
-  (alike, other) = ("jade_0.300.0.0.0.1", "jade_0.300.0.0.0.2")
-  tab = open_gallery([alike, other, alike])
-  expect captions(tab) == ["1 swing, 100 grains", "1 swing, 200 grains", "1 swing, 100 grains"]
-  delete(tab, 3)
-  expect captions(tab) == ["1 swing, 100 grains", "1 swing, 200 grains"]
-  tab.click("Keep it")
-  tab.reload()
-  expect captions(tab) == ["1 swing, 100 grains", "1 swing, 200 grains", "1 swing, 100 grains"]
 }

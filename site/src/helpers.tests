@@ -80,6 +80,14 @@ pub fn open_studio() -> BrowserTab {
   tab
 }
 
+// The free table has one swing on it, and that drawing is saved.
+pub fn open_after_saving(aim: [Int]) -> BrowserTab {
+  tab = open_studio()
+  pour(tab, aim)
+  tab.click("Save")
+  tab
+}
+
 pub fn open_puzzles() -> BrowserTab {
   tab = open_page()
   tab.click("Puzzles")

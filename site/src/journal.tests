@@ -1,9 +1,9 @@
-// Tries outlast a reload, a failed save and each other's damage, and are the same in every tab.
+// Tries outlast a reload and a failed save, and are the same in every tab.
 import random
 import test_tabs { BrowserTab, css, wait }
 import ./helpers {
-  aim_of, captions, listed, near_miss, open_after_near_misses, open_page, open_puzzle, open_puzzles,
-  pour, says_save_failed, scores, set_aim, solved, tally, usual_aim,
+  aim_of, listed, near_miss, open_after_near_misses, open_page, open_puzzle, open_puzzles, pour,
+  says_save_failed, scores, set_aim, solved, tally, usual_aim,
 }
 
 with test_tabs
@@ -38,20 +38,6 @@ test "a try that there was no room for is saved with the next, beside another ta
     expect scores(tab) == ["89%", "67%", "93% best"] and not says_save_failed(tab)
     expect not tab.is_visible("Some tries aren't saved yet.")
   }
-}
-
-test "a damaged try costs nothing else" {
-  set_time_limit(2m)
-  tab = open_after_near_misses()
-  tab.click("Wild puzzles")
-  pour(tab, [41, 200, -210, 238, 85])
-  text = tab.stored(:local, "tries") else ""
-  tab.store(:local, "tries", text.replace(`"knot":61,"pull_x":-280`, `"knot":999,"pull_x":-280`))
-  tab.reload()
-  open_puzzle(tab, 12)
-  expect scores(tab) == ["98% best", "84%"] and tab.count(css(".toast")) == 0
-  tab.click("Wild puzzles")
-  expect scores(tab) == ["98% best"] and captions(tab).is_empty()
 }
 
 // This is how a try on puzzle 1 is stored.

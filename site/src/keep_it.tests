@@ -1,14 +1,46 @@
-// Deletions can be taken back in any order.
+// Keep it takes a deletion back, and deletions can be taken back in any order.
 import random
-import test_tabs { BrowserTab, css }
-import ./helpers { bulb, delete, lamps, open_gallery, open_page, pour_again }
+import test_tabs { BrowserTab, css, wait }
+import ./helpers {
+  across, bulb, captions, delete, down, lamps, open_after_saving, open_gallery, open_page, pour,
+  pour_again,
+}
 import ./rules/lamp { Lamp }
 
 with test_tabs
 
 // Presses Keep it on one of the toasts, where the oldest is 1.
-fn keep(tab: BrowserTab, toast: Int) {
+fn keep_it(tab: BrowserTab, toast: Int) {
   tab.click(css(".toast:nth-last-child({toast}) button", text: "Keep it"))
+}
+
+test "a deleted drawing can be kept after all" {
+  tab = open_after_saving(across)
+  tab.click("Gallery")
+  tab.click("Delete")
+  tab.click("Keep it")
+  expect captions(tab).size == 1
+}
+
+test "a deleted drawing that's kept after all goes back to its own place" {
+  tab = open_after_saving(across)
+  pour(tab, down)
+  tab.click("Save")
+  before = captions(tab)
+  delete(tab, 2)
+  tab.click("Keep it")
+  expect captions(tab) == before
+}
+
+test "of two cards that look alike, just one is deleted, and it goes back to its own place" {
+  (alike, other) = ("jade_0.300.0.0.0.1", "jade_0.300.0.0.0.2")
+  tab = open_gallery([alike, other, alike])
+  expect captions(tab) == ["1 swing, 100 grains", "1 swing, 200 grains", "1 swing, 100 grains"]
+  delete(tab, 3)
+  expect captions(tab) == ["1 swing, 100 grains", "1 swing, 200 grains"]
+  tab.click("Keep it")
+  tab.reload()
+  expect captions(tab) == ["1 swing, 100 grains", "1 swing, 200 grains", "1 swing, 100 grains"]
 }
 
 test "two cards that look alike both come back, in the order that they were deleted" {
@@ -17,12 +49,44 @@ test "two cards that look alike both come back, in the order that they were dele
   lamp = each("Jade", "Amber")
   tab.click(bulb(1, lamp))
   for _ in 0..2 { delete(tab, 1) }
-  keep(tab, 1)
+  keep_it(tab, 1)
   tab.click(bulb(1, lamp))
-  keep(tab, 1)
+  keep_it(tab, 1)
   expect lamps(tab) == [lamp, lamp]
   tab.reload()
   expect lamps(tab) == [lamp, lamp]
+}
+
+test "a deleted drawing is put back though its twin has taken its lamp" {
+  tab = open_gallery(["jade_0.300.0.0.0.1", "amber_0.300.0.0.0.1"])
+  delete(tab, 2)
+  tab.click(bulb(1, "Amber"))
+  tab.click("Keep it")
+  expect lamps(tab) == ["Amber", "Amber"]
+}
+
+test "a relit drawing that's deleted and saved again is put back only if its lamp differs" {
+  tab = open_gallery(["amber_0.300.0.0.0.1"])
+  pour_again(tab, 1)
+  wait(1s)
+  tab.click("Gallery")
+  tab.click(bulb(1, "Jade"))
+  delete(tab, 1)
+  (lamp, expected) = each(("Jade", "Jade"), ("Amber", "Amber Jade"))
+  for button in ["Free drawing", lamp, "Save", "Keep it"] { tab.click(button) }
+  expect lamps(open_page()).join(" ") == expected
+}
+
+test "taking back a deletion that failed leaves the lamp that another tab has chosen" {
+  (first, second) = (open_gallery(["amber_0.300.0.0.0.1"]), open_page())
+  first.set_storage_full(true)
+  delete(first, 1)
+  first.set_storage_full(false)
+  second.click("Gallery")
+  second.click(bulb(1, "Rose"))
+  expect lamps(first).is_empty()
+  first.click("Keep it")
+  expect lamps(first) == ["Rose"] and lamps(second) == ["Rose"]
 }
 
 const orders: List<List<Text>> = [
@@ -45,7 +109,7 @@ test "three deletions in any order, taken back in any order, leave the cards as 
   for kept in orders {
     for lamp in deleted { delete(tab, place_of(lamp, lamps(tab))) }
     for i, lamp in kept {
-      keep(tab, place_of(lamp, deleted.filter(it => kept[i..].has(it))))
+      keep_it(tab, place_of(lamp, deleted.filter(it => kept[i..].has(it))))
     }
 
     for _ in 0..2 {
@@ -60,22 +124,22 @@ test "three deletions in any order, taken back in any order, leave the cards as 
 }
 
 // The model never takes a card out of its list, and only hides the deleted ones.
-data Hung { number: Int, ticks: Int, lamp: Text, is_hidden: Bool = false }
+data Hideable { number: Int, ticks: Int, lamp: Text, is_hidden: Bool = false }
 
-fn expect_to_show(tab: BrowserTab, model: [Hung]) {
-  shown = model.filter(hung => not hung.is_hidden)
-  expect lamps(tab) == shown.map(hung => hung.lamp)
-  expect tab.texts(css(".caption small")) == shown.map(hung => "1 swing, {hung.ticks}00 grains")
+fn expect_to_show(tab: BrowserTab, model: [Hideable]) {
+  shown = model.filter(card => not card.is_hidden)
+  expect lamps(tab) == shown.map(card => card.lamp)
+  expect tab.texts(css(".caption small")) == shown.map(card => "1 swing, {card.ticks}00 grains")
 }
 
 test "whatever is saved or relit meanwhile, and whether or not there's room, each card returns" {
   set_time_limit(5m)
   var rng = random.new(each(1, 2, 3, 4))
   var model = List.filled_by(5, number => {
-    Hung { number, ticks: 1 + number % 2, lamp: Lamp.all[number / 3].label }
+    Hideable { number, ticks: 1 + number % 2, lamp: Lamp.all[number / 3].label }
   })
 
-  tab = open_gallery(model.map(hung => "{hung.lamp.lower_ascii()}_0.9.0.0.0.{hung.ticks}"))
+  tab = open_gallery(model.map(card => "{card.lamp.lower_ascii()}_0.9.0.0.0.{card.ticks}"))
   pour_again(tab, 1)
   for button in ["Skip to the end", "Gallery"] { tab.click(button) }
 
@@ -84,29 +148,29 @@ test "whatever is saved or relit meanwhile, and whether or not there's room, eac
   while steps < 30 or not offered.is_empty() {
     steps += 1
     tab.set_storage_full(rng.below(2) == 0)
-    (shown, lamp) = (model.filter(hung => not hung.is_hidden), Lamp.all[rng.below(4)].label)
+    (shown, lamp) = (model.filter(card => not card.is_hidden), Lamp.all[rng.below(4)].label)
     choice = if steps < 30 and shown.size > 1 { rng.below(8) } else { 7 }
     match choice {
       0..=3 => {
         at = rng.below(shown.size)
         if choice == 0 { tab.click(bulb(shown.size - at, lamp)) } else { delete(tab, at + 1) }
-        for edit hung in model {
-          if hung.number != shown[at].number { continue }
-          if choice == 0 { hung.lamp = lamp } else { hung.is_hidden = true }
+        for edit card in model {
+          if card.number != shown[at].number { continue }
+          if choice == 0 { card.lamp = lamp } else { card.is_hidden = true }
         }
 
         if choice > 0 { offered.push(shown[at].number) }
       }
-      4 => if not model.any(hung => hung.ticks == 1 and hung.lamp == lamp) {
+      4 => if not model.any(card => card.ticks == 1 and card.lamp == lamp) {
         for button in ["Free drawing", lamp, "Save"] { tab.click(button) }
-        model.insert(0, Hung { number: model.size, ticks: 1, lamp })
+        model.insert(0, Hideable { number: model.size, ticks: 1, lamp })
       }
       else => if not offered.is_empty() {
         at = rng.below(offered.size)
-        keep(tab, at + 1)
+        keep_it(tab, at + 1)
         number = offered.remove(at)
-        for edit hung in model {
-          if hung.number == number { hung.is_hidden = false }
+        for edit card in model {
+          if card.number == number { card.is_hidden = false }
         }
       }
     }
@@ -117,6 +181,6 @@ test "whatever is saved or relit meanwhile, and whether or not there's room, eac
   // One more change stores whatever was waiting.
   tab.set_storage_full(false)
   delete(tab, 1)
-  keep(tab, 1)
+  keep_it(tab, 1)
   expect_to_show(open_page(), model)
 }

@@ -54,21 +54,3 @@ test "a downloaded picture is a PNG with a pixel for each cell" {
   // A blank picture would pack into far less.
   expect file.body.size > 100_000
 }
-
-test "a friend's finished drawing can be put back after a release has swept it away" {
-  tab = open_page("/?drawing=moon{"_5.300.0.0.200.2000".repeat(3)}")
-  tab.click("Skip to the end")
-  tab.click("Release")
-  tab.click("Put it back")
-  wait(1s)
-  expect tally(tab) == [0, 600_000, 0]
-}
-
-test "a friend's drawing that's swept while it's being poured is put back whole" {
-  tab = open_page("/?drawing=moon{"_5.300.0.0.200.2000".repeat(3)}")
-  wait(2s)
-  tab.click("Sweep")
-  tab.click("Put it back")
-  wait(1s)
-  expect tally(tab) == [0, 600_000, 0]
-}

@@ -33,19 +33,6 @@ test "a release from an empty funnel starts a new drawing" {
   expect not tab.is_visible("Put it back")
 }
 
-test "swept sand can be put back, even from the middle of a swing" {
-  tab = open_studio()
-  set_aim(tab, across)
-  tab.click("Release")
-  wait(15s)
-  before = tally(tab)
-  tab.click("Sweep")
-  expect tally(tab) == [600_000, 0, 0]
-  tab.click("Put it back")
-  wait(1s)
-  expect tally(tab) == before and is_sandy(tab, -150.0, 0.0)
-}
-
 test "the glass is painted again when a drawing replaces one with just as much sand" {
   tab = open_studio()
   pour(tab, across)
@@ -91,11 +78,4 @@ test "a free drawing doesn't solve a puzzle" {
   for _ in 0..3 { pour(tab, to_and_fro) }
   tab.click("Puzzles")
   expect tab.count(css(".picker .unsolved")) == 12
-}
-
-test "the browser asks before a reload loses a swing that isn't saved" {
-  tab = open_studio()
-  pour(tab, across)
-  tab.reload()
-  expect tab.browser_messages() == ["Leave site?"]
 }

@@ -1,21 +1,12 @@
 // Changing lamps loses no card, though some have the same swings and tabs change them together.
 import random
-import test_tabs { BrowserTab, wait }
-import ./helpers {
-  bulb, captions, delete, lamps, open_gallery, open_page, pour_again, says_save_failed,
-}
+import test_tabs { BrowserTab }
+import ./helpers { bulb, captions, delete, lamps, open_gallery, open_page, says_save_failed }
 import ./rules/lamp { Lamp }
 
 with test_tabs
 
 const swing = "_0.300.0.0.0.1"
-
-// Puts a card's drawing on the free table, and comes back to the gallery.
-fn lay_out(tab: BrowserTab, place: Int) {
-  pour_again(tab, place)
-  wait(1s)
-  tab.click("Gallery")
-}
 
 test "a drawing that's given its twin's lamp keeps its card, its number and the focus" {
   tab = open_gallery(["jade{swing}", "rose_0.0.9.0.0.2", "amber{swing}"])
@@ -28,36 +19,6 @@ test "a drawing that's given its twin's lamp keeps its card, its number and the 
   expect lamps(tab).join(" ") == expected
 }
 
-test "a deleted drawing is put back though its twin has taken its lamp" {
-  tab = open_gallery(["jade{swing}", "amber{swing}"])
-  delete(tab, 2)
-  tab.click(bulb(1, "Amber"))
-  tab.click("Keep it")
-  expect lamps(tab) == ["Amber", "Amber"]
-}
-
-test "a relit drawing that's deleted and saved again is put back only if its lamp differs" {
-  tab = open_gallery(["amber{swing}"])
-  lay_out(tab, 1)
-  tab.click(bulb(1, "Jade"))
-  delete(tab, 1)
-  (lamp, expected) = each(("Jade", "Jade"), ("Amber", "Amber Jade"))
-  for button in ["Free drawing", lamp, "Save", "Keep it"] { tab.click(button) }
-  expect lamps(open_page()).join(" ") == expected
-}
-
-test "taking back a deletion that failed leaves the lamp that another tab has chosen" {
-  (first, second) = (open_gallery(["amber{swing}"]), open_page())
-  first.set_storage_full(true)
-  delete(first, 1)
-  first.set_storage_full(false)
-  second.click("Gallery")
-  second.click(bulb(1, "Rose"))
-  expect lamps(first).is_empty()
-  first.click("Keep it")
-  expect lamps(first) == ["Rose"] and lamps(second) == ["Rose"]
-}
-
 test "a frozen tab's choice doesn't bring back a drawing that has been deleted" {
   tab = open_gallery(["amber{swing}"])
   tab.store(:local, "gallery", `{"drawings":[]}`, is_heard: false)
@@ -66,29 +27,29 @@ test "a frozen tab's choice doesn't bring back a drawing that has been deleted" 
 }
 
 // The model numbers the cards once and for all. A wish is for a card to have a lamp, or to go.
-data Hung { number: Int, lamp: Text }
+data Numbered { number: Int, lamp: Text }
 type Wish = lit(Text) | gone
 
-fn granted(wishes: Map<Int, Wish>, stored: [Hung]) -> List<Hung> {
-  stored.filter_map(hung => match wishes.get(hung.number) else :lit(hung.lamp) {
-    :lit(lamp) => Hung { ..hung, lamp }
+fn granted(wishes: Map<Int, Wish>, stored: [Numbered]) -> List<Numbered> {
+  stored.filter_map(card => match wishes.get(card.number) else :lit(card.lamp) {
+    :lit(lamp) => Numbered { ..card, lamp }
     :gone => none
   })
 }
 
 // Even cards have one drawing's swings, and odd cards have another's.
-fn ticks_of(hung: Hung) -> Int { 1 + hung.number % 2 }
+fn ticks_of(card: Numbered) -> Int { 1 + card.number % 2 }
 
-fn expect_to_show(tab: BrowserTab, cards: [Hung]) {
-  expect lamps(tab) == cards.map(hung => hung.lamp)
-  expect captions(tab) == cards.map(hung => "1 swing, {ticks_of(hung)}00 grains")
+fn expect_to_show(tab: BrowserTab, cards: [Numbered]) {
+  expect lamps(tab) == cards.map(card => card.lamp)
+  expect captions(tab) == cards.map(card => "1 swing, {ticks_of(card)}00 grains")
 }
 
 test "two tabs that relight and delete twins as room comes and goes agree with a plain list" {
   set_time_limit(5m)
   var rng = random.new(each(1, 2, 3))
-  var stored = List.filled_by(6, number => Hung { number, lamp: Lamp.all[number / 2].label })
-  codes = stored.map(hung => "{hung.lamp.lower_ascii()}_0.300.0.0.0.{ticks_of(hung)}")
+  var stored = List.filled_by(6, number => Numbered { number, lamp: Lamp.all[number / 2].label })
+  codes = stored.map(card => "{card.lamp.lower_ascii()}_0.300.0.0.0.{ticks_of(card)}")
   onlooker = open_gallery(codes)
   tabs = [open_page(), open_page()]
   for tab in tabs { tab.click("Gallery") }

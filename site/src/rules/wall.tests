@@ -126,27 +126,27 @@ test "after another tab's changes, a card goes ahead of the first older one that
 }
 
 // The model only hides a deleted card. One that's saved again has the deleted one's `family`.
-data Hung { number: Int, family: Int, drawing: Drawing, is_hidden: Bool = false }
+data Kin { number: Int, family: Int, drawing: Drawing, is_hidden: Bool = false }
 
-fn index_of(number: Int, model: [Hung]) -> Int {
-  model.find_where(hung => hung.number == number) else panic("it's in the model")
+fn index_of(number: Int, model: [Kin]) -> Int {
+  model.find_where(one => one.number == number) else panic("it's in the model")
 }
 
 test "a tab's gallery agrees with a list that only hides what's deleted" (seed: u32) {
   var rng = random.new(seed)
-  var tab = Tab {}, model = List<Hung>(), offered = List<Int>()
+  var tab = Tab {}, model = List<Kin>(), offered = List<Int>()
   var maybe_waiting = List<Drawing>()
   for step in 0..120 {
-    shown = model.filter(hung => not hung.is_hidden)
+    shown = model.filter(one => not one.is_hidden)
     drawing = drawn(Lamp.all[rng.below(3)], is_long: rng.below(3) == 0)
     tab.is_full = rng.below(4) > 0
     match rng.below(9) {
-      0 | 1 => if not shown.any(hung => hung.drawing == drawing) {
-        deleted = model.filter(hung => hung.drawing == drawing)
+      0 | 1 => if not shown.any(one => one.drawing == drawing) {
+        deleted = model.filter(one => one.drawing == drawing)
         family = deleted.first()?.family else step
 
         // The tests above have look-alikes that are saved again.
-        if deleted.any(hung => hung.family != family) { continue }
+        if deleted.any(one => one.family != family) { continue }
 
         // A deletion that's still waiting would only be called off.
         if maybe_waiting.has(drawing) {
@@ -157,11 +157,11 @@ test "a tab's gallery agrees with a list that only hides what's deleted" (seed: 
         }
 
         tab.save(drawing)
-        model.insert(0, Hung { number: step, family, drawing })
+        model.insert(0, Kin { number: step, family, drawing })
       }
       2 => if not shown.is_empty() {
         at = rng.below(shown.size)
-        if model.count(hung => hung.family == shown[at].family) > 1 { continue }
+        if model.count(one => one.family == shown[at].family) > 1 { continue }
         tab.relight(at, drawing.lamp)
         model[index_of(shown[at].number, model)].drawing.lamp = drawing.lamp
       }
@@ -177,7 +177,7 @@ test "a tab's gallery agrees with a list that only hides what's deleted" (seed: 
         at = index_of(offered.remove(offer), model)
         is_kept = rng.below(6) > 0
         if is_kept { tab.keep(offer) } else { tab.wall.close(tab.deletions.remove(offer)) }
-        if is_kept and not shown.any(hung => hung.family == model[at].family) {
+        if is_kept and not shown.any(one => one.family == model[at].family) {
           model[at].is_hidden = false
         } else {
           model.remove(at)
@@ -186,6 +186,6 @@ test "a tab's gallery agrees with a list that only hides what's deleted" (seed: 
     }
 
     expect tab.shown().cards.map(card => card.drawing())
-      == model.filter(hung => not hung.is_hidden).map(hung => hung.drawing)
+      == model.filter(one => not one.is_hidden).map(one => one.drawing)
   }
 }

@@ -1,13 +1,33 @@
-// A save that fails is made good by the next, and takes nothing from another tab.
+// A save that fails is made good by the next, and takes nothing from another tab. This has
+// drawings and solutions. Lamps are in relight.tests and twins.tests, hints in hints.tests, and
+// tries in journal.tests.
 import random
-import test_tabs { BrowserTab, wait }
+import test_tabs { BrowserTab, css, wait }
 import ./helpers {
-  across, answer_to, captions, delete, down, halo, lamps, open_page, open_puzzle, open_studio, pour,
-  pretzel, says_save_failed, solved, to_and_fro,
+  across, answer_to, captions, delete, down, halo, lamps, open_after_saving, open_page, open_puzzle,
+  open_studio, pour, pretzel, says_save_failed, solved, to_and_fro,
 }
 import ./rules/lamp { Lamp }
 
 with test_tabs
+
+test "a drawing isn't called saved when the browser has no room for it" {
+  tab = open_page()
+  tab.set_storage_full(true)
+  tab.click("Free drawing")
+  for _ in 0..3 { pour(tab, across) }
+  expect not tab.has_text(css(".panel"), "Finished and saved.")
+  tab.set_storage_full(false)
+  tab.click("Save")
+  tab.reload()
+  expect captions(tab).size == 1
+}
+
+test "two tabs save into one gallery" {
+  first = open_after_saving(across)
+  second = open_after_saving(down)
+  expect captions(first).size == 2 and captions(second).size == 2
+}
 
 test "a drawing that there was no room for is saved later, beside another tab's" {
   first = open_studio()

@@ -1,15 +1,80 @@
 // A drawing that isn't in the gallery is never lost without a word, however it came to be unsaved.
+// Clearing the glass offers to put it back, and the browser asks before the page is left.
 import json
 import test_tabs { BrowserTab, wait }
 import ./helpers {
-  across, asks_before_leaving, delete, drag, gallery_text, lamps, open_studio, open_with_stored,
-  pour, pour_again,
+  across, asks_before_leaving, delete, down, drag, gallery_text, is_sandy, lamps, open_after_saving,
+  open_page, open_studio, open_with_stored, pour, pour_again, set_aim, tally,
 }
 import ./rules/gallery { Gallery }
 
 with test_tabs
 
 const swing_across = "_0.300.0.0.0.2000"
+
+test "swept sand can be put back, even from the middle of a swing" {
+  tab = open_studio()
+  set_aim(tab, across)
+  tab.click("Release")
+  wait(15s)
+  before = tally(tab)
+  tab.click("Sweep")
+  expect tally(tab) == [600_000, 0, 0]
+  tab.click("Put it back")
+  wait(1s)
+  expect tally(tab) == before and is_sandy(tab, -150.0, 0.0)
+}
+
+test "pouring a drawing again doesn't cost the unsaved one that's on the table" {
+  tab = open_after_saving(across)
+  tab.click("Sweep")
+  pour(tab, down)
+  pour(tab, down)
+  pour_again(tab, 1)
+  wait(5s)
+  expect 40_000 < tally(tab)[1] <= 50_000
+  tab.click("Skip to the end")
+  expect is_sandy(tab, -150.0, 0.0) and tab.is_disabled("Saved")
+
+  tab.click("Put it back")
+  wait(1s)
+  expect tally(tab) == [200_000, 400_000, 0] and is_sandy(tab, 0.0, 120.0)
+}
+
+test "a saved drawing isn't called unsaved because it's only half poured" {
+  tab = open_after_saving(across)
+  for _ in 0..2 {
+    pour_again(tab, 1)
+    wait(2s)
+  }
+
+  expect not tab.is_visible("Put it back")
+}
+
+test "a friend's finished drawing can be put back after a release has swept it away" {
+  tab = open_page("/?drawing=moon{"_5.300.0.0.200.2000".repeat(3)}")
+  tab.click("Skip to the end")
+  tab.click("Release")
+  tab.click("Put it back")
+  wait(1s)
+  expect tally(tab) == [0, 600_000, 0]
+}
+
+test "a friend's drawing that's swept while it's being poured is put back whole" {
+  tab = open_page("/?drawing=moon{"_5.300.0.0.200.2000".repeat(3)}")
+  wait(2s)
+  tab.click("Sweep")
+  tab.click("Put it back")
+  wait(1s)
+  expect tally(tab) == [0, 600_000, 0]
+}
+
+test "the browser asks before a reload loses a swing that isn't saved" {
+  tab = open_studio()
+  pour(tab, across)
+  tab.reload()
+  expect tab.browser_messages() == ["Leave site?"]
+}
 
 // The ways that the free table can come to hold such a drawing.
 table Unsaved | lamp: Str | swings: Size {

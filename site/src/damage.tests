@@ -179,3 +179,12 @@ fn solve_and_save(tab: BrowserTab, pull: Int) {
   pour(tab, [0, pull, 0, 0, 0])
   tab.click("Save")
 }
+
+test "each damaged text has its own toast, in the same order every time" {
+  tab = open_with_stored([("gallery", "7"), ("progress", "7"), ("tries", "7")])
+  expect tab.texts(css(".toast")).map(text => text.cut('.').0) == [
+    "The drawings that this browser had saved couldn't be read",
+    "The tries that this browser had saved couldn't be read",
+    "The record of the puzzles that you've solved couldn't be read",
+  ]
+}

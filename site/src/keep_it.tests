@@ -2,8 +2,8 @@
 import random
 import test_tabs { BrowserTab, css, wait }
 import ./helpers {
-  across, bulb, captions, delete, down, lamps, open_after_saving, open_gallery, open_page, pour,
-  pour_again,
+  across, aim_of, bulb, captions, delete, down, lamps, open_after_saving, open_gallery, open_page,
+  open_studio, pour, pour_again,
 }
 import ./rules/lamp { Lamp }
 
@@ -12,6 +12,19 @@ with test_tabs
 // Presses Keep it on one of the toasts, where the oldest is 1.
 fn keep_it(tab: BrowserTab, toast: Int) {
   tab.click(css(".toast:nth-last-child({toast}) button", text: "Keep it"))
+}
+
+fn place_of(lamp: Text, among: [Text]) -> Int { 1 + (among.find(lamp) else panic("it's there")) }
+
+// The cards' names, from the top.
+fn names(tab: BrowserTab) -> List<Text> {
+  List.filled_by(tab.count(css(".gallery li")), i => {
+    tab.name_of(css(".gallery li:nth-child({i + 1}) canvas"))
+  })
+}
+
+fn numbered(from: Int, down_to: Int) -> List<Text> {
+  List.filled_by(from - down_to + 1, i => "Drawing {from - i}")
 }
 
 test "a deleted drawing can be kept after all" {
@@ -89,6 +102,62 @@ test "taking back a deletion that failed leaves the lamp that another tab has ch
   expect lamps(first) == ["Rose"] and lamps(second) == ["Rose"]
 }
 
+test "a deletion that has run out stays, while a later one is taken back" {
+  set_time_limit(2m)
+  tab = open_studio()
+  for i, lamp in ["Amber", "Moon", "Rose", "Jade"] {
+    pour(tab, [0, 100 + 50 * i, 0, 0, 0])
+    for button in [lamp, "Save", "Sweep"] { tab.click(button) }
+  }
+
+  for lamp in ["Moon", "Rose"] {
+    delete(tab, place_of(lamp, lamps(tab)))
+    wait(6s)
+  }
+
+  expect tab.count("Keep it") == 1
+  tab.click("Keep it")
+  for _ in 0..2 {
+    expect lamps(tab) == ["Jade", "Rose", "Amber"] and names(tab) == numbered(3, down_to: 1)
+    tab.reload()
+  }
+}
+
+test "deleting a thirteenth drawing shows the oldest, and Keep it hides that again" {
+  set_time_limit(3m)
+  tab = open_studio()
+  for pull in 1..=13 {
+    pour(tab, [0, pull, 0, 0, 0])
+    for button in ["Save", "Sweep"] { tab.click(button) }
+  }
+
+  tab.click("Gallery")
+  expect names(tab) == numbered(13, down_to: 2) and tab.is_visible("Show older drawings")
+  delete(tab, 1)
+  expect names(tab) == numbered(12, down_to: 1) and not tab.is_visible("Show older drawings")
+  tab.click("Keep it")
+  expect names(tab) == numbered(13, down_to: 2) and tab.is_visible("Show older drawings")
+  pour_again(tab, 1)
+  expect aim_of(tab) == [0, 13, 0, 0, 0]
+}
+
+test "a frozen tab offers back the card that it showed, whatever has become of that since" {
+  tab = open_gallery(["jade_0.9.0.0.0.2", "amber_0.9.0.0.0.1"])
+  other = open_page()
+  other.click("Gallery")
+  before = tab.stored(:local, "gallery") else ""
+  if each(false, true) { delete(other, 1) } else { other.click(bulb(2, "Rose")) }
+
+  // The same change is made again, and this time the tab doesn't hear of it.
+  changed = tab.stored(:local, "gallery") else ""
+  tab.store(:local, "gallery", before)
+  tab.store(:local, "gallery", changed, is_heard: false)
+  delete(tab, 1)
+  expect lamps(tab) == ["Amber"] and lamps(open_page()) == ["Amber"]
+  tab.click("Keep it")
+  expect lamps(tab) == ["Jade", "Amber"] and lamps(open_page()) == ["Jade", "Amber"]
+}
+
 const orders: List<List<Text>> = [
   ["Amber", "Moon", "Rose"],
   ["Amber", "Rose", "Moon"],
@@ -97,8 +166,6 @@ const orders: List<List<Text>> = [
   ["Rose", "Amber", "Moon"],
   ["Rose", "Moon", "Amber"],
 ]
-
-fn place_of(lamp: Text, among: [Text]) -> Int { 1 + (among.find(lamp) else panic("it's there")) }
 
 test "three deletions in any order, taken back in any order, leave the cards as they were" {
   set_time_limit(10m)

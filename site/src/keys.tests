@@ -1,4 +1,4 @@
-import test_tabs { wait }
+import test_tabs { css, wait }
 import ./helpers { aim_of, hold, open_puzzles, tally }
 
 with test_tabs
@@ -22,4 +22,18 @@ test "a key doesn't release a funnel that's in the hand" {
   tab.press("r")
   wait(1s)
   expect tally(tab) == [200_000, 0, 0]
+}
+
+test "the knot stops at its lowest notch, and the keys do nothing in the gallery" {
+  tab = open_puzzles()
+  tab.type("Knot", "126")
+  tab.press("]")
+  expect aim_of(tab)[0] == 126 and tab.texts(css("output")) == ["6 notches below 2 : 1"]
+  tab.press("[")
+  expect aim_of(tab)[0] == 125
+  tab.click("Gallery")
+  for key in ["[", "r"] { tab.press(key) }
+  tab.click("Puzzles")
+  wait(1s)
+  expect aim_of(tab)[0] == 125 and tally(tab) == [200_000, 0, 0]
 }

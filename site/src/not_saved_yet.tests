@@ -2,8 +2,9 @@
 import random
 import test_tabs { BrowserTab, css, wait }
 import ./helpers {
-  answer_to, asks_before_leaving, bow, bulb, delete, dismiss_notice, halo, lamps, open_gallery,
-  open_page, open_puzzle, pour, says_save_failed, solved, to_and_fro,
+  answer_to, asks_before_leaving, bow, bulb, delete, dismiss_notice, halo, lamps, near_miss,
+  open_gallery, open_page, open_puzzle, open_puzzles, pour, says_save_failed, solved, take_hints,
+  to_and_fro,
 }
 import ./rules/lamp { Lamp }
 
@@ -12,6 +13,11 @@ with test_tabs
 fn says_solutions_wait(tab: BrowserTab) -> Bool {
   tab.click("Puzzles")
   tab.is_visible("Some solutions aren't saved yet.")
+}
+
+fn says_tries_wait(tab: BrowserTab) -> Bool {
+  tab.click("Puzzles")
+  tab.is_visible("Some tries aren't saved yet.")
 }
 
 fn says_changes_wait(tab: BrowserTab) -> Bool {
@@ -47,6 +53,26 @@ test "the puzzles say that solutions aren't saved, until they are" {
   pour(tab, bow)
   expect not says_solutions_wait(tab) and not asks_before_leaving(tab)
   expect solved(tab) == ["Puzzle 1, solved", "Puzzle 2, solved", "Puzzle 3, solved"]
+}
+
+test "a solution stops waiting when another tab stores the same, though its try still waits" {
+  set_time_limit(2m)
+  first = open_puzzles()
+  first.set_storage_full(true)
+  pour(first, to_and_fro)
+  expect says_solutions_wait(first) and says_tries_wait(first)
+  first.set_storage_full(false)
+  pour(open_puzzles(), to_and_fro)
+  expect not says_solutions_wait(first) and says_tries_wait(first)
+  expect not asks_before_leaving(first) and solved(first) == ["Puzzle 1, solved"]
+}
+
+test "a hint and a miss that aren't stored get only the line about tries, and no question" {
+  tab = open_puzzles()
+  tab.set_storage_full(true)
+  take_hints(tab, 1)
+  pour(tab, near_miss)
+  expect says_tries_wait(tab) and not says_solutions_wait(tab) and not asks_before_leaving(tab)
 }
 
 const three_drawings: List<Text> = ["rose_0.9.0.0.0.3", "moon_0.9.0.0.0.2", "amber_0.9.0.0.0.1"]

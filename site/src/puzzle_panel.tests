@@ -1,7 +1,7 @@
 import test_tabs { BrowserTab, css, wait }
 import ./helpers {
   aim_of, choose, near_miss, near_misses, open_page, open_puzzle, open_puzzles, pour, pretzel,
-  scores, set_aim, solved, take_hints, to_and_fro,
+  scores, set_aim, solved, take_hints, to_and_fro, usual_aim,
 }
 
 with test_tabs
@@ -79,6 +79,16 @@ test "the panel has the latest hint's words until a puzzle is opened, and no toa
   expect tab.count(css(".toast")) == 0
   open_puzzle(tab, 8)
   expect words_shown(tab) == ""
+}
+
+test "a hint's words outlast a visit to another screen, but not Next puzzle" {
+  tab = open_page()
+  open_puzzle(tab, 8)
+  take_hints(tab, 2)
+  for screen in ["Free drawing", "Puzzles"] { tab.click(screen) }
+  expect words_shown(tab) == pull_is_set
+  for button in ["Hint: flick", "Release", "Skip to the end", "Next puzzle"] { tab.click(button) }
+  expect words_shown(tab) == "" and aim_of(tab) == usual_aim
 }
 
 test "a hint's words go when an earlier try is chosen, and Show again makes them true" {

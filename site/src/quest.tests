@@ -1,7 +1,7 @@
 import test_tabs { BrowserTab, css, wait }
 import ./helpers {
-  aim_of, color, drag, near_miss, open_puzzles, open_with_stored, outcome, pour, pretzel, set_aim,
-  take_hints, tally, to_and_fro,
+  aim_of, answer_to, bow, color, drag, near_miss, open_puzzle, open_puzzles, open_with_stored,
+  outcome, pour, pretzel, set_aim, take_hints, tally, to_and_fro,
 }
 import ./rules/bench { poured }
 import ./rules/release { Release }
@@ -157,4 +157,21 @@ test "one hint counts as help, even when the puzzle is opened again and solved w
   expect tab.is_visible("Puzzle 1, solved with hints")
   pour(tab, to_and_fro)
   expect tab.is_visible("Puzzle 1, solved with hints") and tab.count(css(".picker .unsolved")) == 11
+}
+
+test "once the first twelve are solved, the page and Next puzzle both lead to the first wild one" {
+  set_time_limit(3m)
+  tab = open_puzzles()
+  for number in 1..=12 {
+    open_puzzle(tab, number)
+    pour(tab, answer_to(number))
+  }
+
+  tab.reload()
+  expect title(tab) == "13. Wild Swing"
+  expect tab.is_visible("This one is within two notches of 4 : 3.")
+  open_puzzle(tab, 3)
+  pour(tab, bow)
+  tab.click("Next puzzle")
+  expect title(tab) == "13. Wild Swing"
 }

@@ -1,5 +1,7 @@
 import test_tabs { becomes_true, css, wait }
-import ./helpers { aim_of, color, is_sandy, open_page, open_studio, pour, tally }
+import ./helpers {
+  aim_of, captions, color, down, is_sandy, lamps, open_page, open_studio, pour, set_aim, tally,
+}
 
 with test_tabs
 
@@ -53,4 +55,15 @@ test "a downloaded picture is a PNG with a pixel for each cell" {
 
   // A blank picture would pack into far less.
   expect file.body.size > 100_000
+}
+
+test "a friend's drawing saves itself when the player's own swing finishes it" {
+  tab = open_page("/?drawing=moon_0.300.0.0.0.2000_0.0.230.0.0.2000_0.300.0.0.0.1500")
+  tab.click("Skip to the end")
+  expect tally(tab) == [50_000, 550_000, 0]
+  set_aim(tab, down)
+  tab.click("Release")
+  wait(6s)
+  expect tally(tab) == [0, 600_000, 0] and tab.has_text(css(".panel"), "Finished and saved.")
+  expect lamps(tab) == ["Moon"] and captions(tab) == ["4 swings, 600,000 grains"]
 }

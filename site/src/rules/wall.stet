@@ -4,11 +4,17 @@ import ./card { Card, Id, free_id }
 import ./drawing { Drawing }
 import ./gallery { Gallery }
 
+part wall_proof
+
 // A deleted card's id can go to another, so a place is known by its number.
 data Place {
   number: Size,
   card: Card,
   is_gap: Bool = false,
+
+  // Whether another card has taken this gap's id, by being saved with the swings and the lamp that
+  // this one first had. The id then says nothing about this place, and its card needs a new one to
+  // come back.
   has_lost_id: Bool = false,
 
   // Two places may be one drawing that was deleted and saved again, if each has the other here.
@@ -105,7 +111,7 @@ fn Wall.follow(edit self, shown: Gallery) {
   }
 }
 
-// Each gap stays just ahead of the first place that was older than it.
+// Makes these the cards that hang, and keeps every gap.
 fn Wall.rehang(edit self, cards: [Card]) {
   claim hanging(@places) == cards
   claim if (old @places).is_empty() {
@@ -114,27 +120,30 @@ fn Wall.rehang(edit self, cards: [Card]) {
     }
   }
 
-  known = Map.of(@places.filter(place => not place.is_gap), place => (place.card.id(), place))
+  var places = numbered(cards, @places, first_new: @next_number)
+  for edit was in @places {
+    invariant hanging(places) == cards
+
+    if was.is_gap { pair_up(edit was, edit places, first_new: @next_number) }
+  }
+
+  @places = with_gaps(places, @places)
+  @next_number += cards.size
+}
+
+// A place for each card. One that was hanging before keeps its number, and any other gets a new
+// one.
+fn numbered(cards: [Card], before: [Place], first_new: Size) -> List<Place> {
+  known = Map.of(before.filter(place => not place.is_gap), place => (place.card.id(), place))
   var places = List<Place>()
   for at, card in cards {
     invariant hanging(places) == cards[..at]
 
-    was = known.get(card.id()) else Place { number: @next_number + at, card }
+    was = known.get(card.id()) else Place { number: first_new + at, card }
     places.push(Place { number: was.number, card, same_as: was.same_as })
   }
 
-  for at, was in reverse @places {
-    invariant hanging(places) == cards
-
-    if not was.is_gap { continue }
-    var gap = copy was
-    pair_up(edit gap, edit places, first_new: @next_number)
-    older = Set.of(@places[at + 1..].map(place => place.number))
-    places.insert(places.find_where(place => older.has(place.number)) else places.size, gap)
-  }
-
-  @places = places
-  @next_number += cards.size
+  places
 }
 
 // Any card that has just been saved with a deleted one's swings and lamp may be that one again.
@@ -149,126 +158,17 @@ fn pair_up(edit gap: Place, edit places: List<Place>, first_new: Size) {
   }
 }
 
-// Whichever cards a tab deletes, and in whatever order it takes that back, the gallery is as it was
-// once no deletion is left. Each step deletes one of the cards, or else takes its deletion back.
-pub fn all_go_back(cards: List<Card>, steps: [Size]) -> Bool {
-  require are_told_apart(cards) and steps.all(at => at < cards.size)
+// Each gap that there was before goes just ahead of the first place that was older than it.
+fn with_gaps(take places: List<Place>, before: [Place]) -> List<Place> {
+  claim hanging(result) == hanging(old places)
 
-  claim result
+  for at, gap in reverse before {
+    invariant hanging(places) == hanging(old places)
 
-  var gallery = Gallery { cards }, wall = Wall()
-  var offered = List<Deletion?>.filled(cards.size, none)
-  wall.follow(gallery)
-  for at in steps {
-    invariant wall.has_only(cards, gallery) and offered.size == cards.size
-    invariant every i, place in wall.places {
-      offered[i] == if place.is_gap { some(Deletion { number: i, card: cards[i] }) } else { none }
-    }
-
-    if offered[at] is not none {
-      take_back_one(edit wall, edit gallery, cards, at)
-      offered[at] = none
-    } else {
-      offered[at] = delete_one(edit wall, edit gallery, cards, at)
-    }
+    if not gap.is_gap { continue }
+    older = Set.of(before[at + 1..].map(place => place.number))
+    places.insert(places.find_where(place => older.has(place.number)) else places.size, gap)
   }
 
-  offered.any(deletion => deletion is not none) or gallery.cards == cards
-}
-
-// The rest of this file only serves that proof.
-fn are_told_apart(cards: [Card]) -> Bool {
-  every at, card in cards { cards[..at].all(earlier => earlier.id() != card.id()) }
-}
-
-// It has a place for each of these cards and nothing else, and the gallery has those that hang.
-spec fn Wall.has_only(self, cards: [Card], gallery: Gallery) -> Bool {
-  @places.size == cards.size and hanging(@places) == gallery.cards and every at, place in @places {
-    place.number == at
-      and place.card == cards[at]
-      and place.same_as.is_empty()
-      and not place.has_lost_id
-  }
-}
-
-// The cards on either side of a place are told from its own, and from each other, by their ids.
-proof fn splits_at(places: [Place], at: Size) {
-  require at < places.size and every i, place in places {
-    not place.has_lost_id and every earlier in places[..i] { earlier.card.id() != place.card.id() }
-  }
-
-  spec (newer, older) = (places[..at], places[at + 1..])
-  claim hanging(places) == hanging(newer) + hanging([places[at]]) + hanging(older)
-  claim every card in hanging(newer) {
-    card.id() != places[at].card.id() and every place in older { place.card.id() != card.id() }
-  }
-
-  claim every card in hanging(older) {
-    card.id() != places[at].card.id()
-      and any place in older { place.card.id() == card.id() and not place.has_lost_id }
-  }
-}
-
-proof fn leaves_the_rest(newer: [Card], card: Card, older: [Card]) {
-  require every other in newer { other.id() != card.id() }
-  require every other in older { other.id() != card.id() }
-
-  claim (newer + [card] + older).filter(other => other.id() != card.id()) == newer + older
-}
-
-fn delete_one(edit wall: Wall, edit gallery: Gallery, cards: [Card], at: Size) -> Deletion? {
-  proved require are_told_apart(cards) and wall.has_only(cards, gallery)
-  proved require at < cards.size and not wall.places[at].is_gap
-
-  claim wall.has_only(cards, gallery) and result == Deletion { number: at, card: cards[at] }
-  claim every i, place in wall.places { place.is_gap == (i == at or (old wall).places[i].is_gap) }
-
-  spec before = wall.places
-  spec (newer, older) = (hanging(before[..at]), hanging(before[at + 1..]))
-  proof splits_at(before, at)
-  proof leaves_the_rest(newer, cards[at], older)
-  prove every place in before {
-    if place.is_gap { not gallery.has(place.card.id()) }
-  }
-
-  prove gallery.cards == newer + [cards[at]] + older
-  deletion = wall.take_down(cards[at], gallery)
-  prove wall.places == before[..at] + [Place { ..before[at], is_gap: true }] + before[at + 1..]
-  gallery.remove(cards[at].id())
-  prove gallery.cards == newer + older
-  deletion
-}
-
-fn take_back_one(edit wall: Wall, edit gallery: Gallery, cards: [Card], at: Size) {
-  proved require are_told_apart(cards) and wall.has_only(cards, gallery)
-  proved require at < cards.size and wall.places[at].is_gap
-
-  claim wall.has_only(cards, gallery)
-  claim every i, place in wall.places { place.is_gap == (i != at and (old wall).places[i].is_gap) }
-
-  spec before = wall.places
-  spec (newer, older) = (hanging(before[..at]), hanging(before[at + 1..]))
-  proof splits_at(before, at)
-  prove every place in before {
-    if place.is_gap { not gallery.has(place.card.id()) }
-  }
-
-  prove gallery.cards == newer + older
-  taken = wall.take_back(Deletion { number: at, card: cards[at] }, gallery, gallery)
-  prove taken is not none
-  back = taken else return
-  prove wall.places == before[..at] + [Place { ..before[at], is_gap: false }] + before[at + 1..]
-  prove back.card == cards[at]
-  prove every id: Id {
-    back.older.has(id)
-      == any place in before[at + 1..] { place.card.id() == id and not place.has_lost_id }
-  }
-
-  prove every card in newer { not back.older.has(card.id()) }
-  prove every card in older { back.older.has(card.id()) }
-  prove every i, other in gallery.cards { back.older.has(other.id()) == (i >= newer.size) }
-  prove gallery.cards[..newer.size] == newer and gallery.cards[newer.size..] == older
-  prove not gallery.has(back.card.id())
-  gallery.put_back(back.card, back.older)
-  prove gallery.cards == newer + [cards[at]] + older
+  places
 }

@@ -73,7 +73,7 @@ fn change_gallery(note_change: fn()) {
 
 fn drop_done() { @backlog.drop_done(@stored.value) }
 
-pub fn save() { change_gallery(() => @backlog.keep(@current, @stored.value)) }
+pub fn save() { change_gallery(() => @backlog.save(@current, @stored.value)) }
 
 pub fn relight(card: Card, lamp: Lamp) {
   if lamp == card.lamp { return }

@@ -4,7 +4,7 @@ import ./drawing { Drawing }
 import ./gallery { Gallery }
 import ./lamp { Lamp }
 
-pub type Change = keep | remove | put_back(lamp: Lamp, older: Set<Id>)
+pub type Change = save | remove | put_back(lamp: Lamp, older: Set<Id>)
 
 // It has the latest change to each card, in the order that they were made, and the latest lamp that
 // was chosen for each. It holds no copy of the gallery, which would undo what other tabs have done
@@ -39,7 +39,7 @@ pub fn Backlog.relight(edit self, id: Id, lamp: Lamp) {
 
 // Saving a drawing that's waiting to be deleted calls that off. Any other takes a new id, or it
 // would get that card's place.
-pub fn Backlog.keep(edit self, drawing: Drawing, stored: Gallery) {
+pub fn Backlog.save(edit self, drawing: Drawing, stored: Gallery) {
   claim if @applied_to(stored) returns shown { shown.shows(drawing) }
   claim if (old self).applied_to(stored) returns before {
     if @applied_to(stored) returns after {
@@ -49,8 +49,8 @@ pub fn Backlog.keep(edit self, drawing: Drawing, stored: Gallery) {
 
   lit_otherwise =
     stored.cards.filter(card => (@lamps.get(card.id()) else card.lamp) != drawing.lamp)
-  id = @applied_to(stored).id_to_keep(drawing, avoided: lit_otherwise.map(card => card.id()))
-  @add(id, :keep)
+  id = @applied_to(stored).id_to_save(drawing, avoided: lit_otherwise.map(card => card.id()))
+  @add(id, :save)
   @relight(id, drawing.lamp)
 }
 
@@ -113,7 +113,7 @@ pub fn Backlog.applied_to(self, stored: Gallery) -> Gallery {
     }
 
     match change {
-      :keep => gallery.keep(Card(id, id.first.lamp))
+      :save => gallery.add(Card(id, id.first.lamp))
       :remove => gallery.remove(id)
       :put_back(lamp, older) => gallery.put_back(Card(id, lamp), older)
     }

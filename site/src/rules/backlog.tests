@@ -6,11 +6,11 @@ fn gallery_of(lamps: [Lamp]) -> Gallery {
 
 test "drawings that wait go first in their order, and one that's put back goes to its place" {
   var backlog = Backlog()
-  backlog.add(under(:moon), :keep)
-  backlog.add(under(:amber), :keep)
+  backlog.add(under(:moon), :save)
+  backlog.add(under(:amber), :save)
   backlog.add(under(:jade), :put_back(:jade, Set()))
   backlog.add(under(:moon), :remove)
-  backlog.add(under(:moon), :keep)
+  backlog.add(under(:moon), :save)
   expect backlog.applied_to(gallery_of([:rose])) == gallery_of([:moon, :amber, :rose, :jade])
 }
 
@@ -30,7 +30,7 @@ test "a card that's given its twin's lamp stays, and can be given its own again"
 
 test "a lamp waits with a card that isn't stored yet, but doesn't bring back a deleted one" {
   var backlog = Backlog()
-  backlog.keep(under(:amber).first, gallery_of([:rose]))
+  backlog.save(under(:amber).first, gallery_of([:rose]))
   backlog.relight(under(:amber), :moon)
   backlog.relight(under(:rose), :jade)
   backlog.drop_done(gallery_of([]))
@@ -41,9 +41,9 @@ test "a lamp waits with a card that isn't stored yet, but doesn't bring back a d
 test "saving a relit drawing adds a card only under a lamp that it doesn't have now" {
   var backlog = Backlog()
   stored = Gallery { cards: [Card(under(:amber), :jade)] }
-  backlog.keep(under(:jade).first, stored)
+  backlog.save(under(:jade).first, stored)
   expect backlog.applied_to(stored) == stored
-  backlog.keep(under(:amber).first, stored)
+  backlog.save(under(:amber).first, stored)
   expect lamps_of(backlog.applied_to(stored)) == [:amber, :jade]
 }
 
@@ -51,6 +51,6 @@ test "a drawing is saved under its own lamp, though a relit one is waiting to be
   var backlog = Backlog()
   stored = Gallery { cards: [Card(under(:amber), :jade)] }
   backlog.add(under(:amber), :remove)
-  backlog.keep(under(:amber).first, stored)
+  backlog.save(under(:amber).first, stored)
   expect lamps_of(backlog.applied_to(stored)) == [:amber]
 }

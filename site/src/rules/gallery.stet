@@ -55,7 +55,7 @@ pub fn Gallery.shows(self, drawing: Drawing) -> Bool {
 }
 
 // Saving a drawing twice doesn't hang it twice, and saving a new one doesn't replace another.
-pub fn Gallery.id_to_keep(self, drawing: Drawing, avoided: [Id]) -> Id {
+pub fn Gallery.id_to_save(self, drawing: Drawing, avoided: [Id]) -> Id {
   claim if @shows(drawing) {
     any card in @cards { card.id() == result and card.drawing() == drawing }
   } else {
@@ -66,11 +66,8 @@ pub fn Gallery.id_to_keep(self, drawing: Drawing, avoided: [Id]) -> Id {
     else free_id(drawing, id => @has(id) or avoided.has(id))
 }
 
-pub fn Gallery.keep(edit self, card: Card) {
-  claim @has(card.id())
-
-  // Saving one drawing never loses another.
-  claim every other in old @cards { @cards.has(other) }
+// Saving one drawing never loses another.
+pub fn Gallery.add(edit self, card: Card) {
   claim if (old self).has(card.id()) { identical(self, old self) }
   claim if not (old self).has(card.id()) { @cards == [card] + old @cards }
 
@@ -78,8 +75,6 @@ pub fn Gallery.keep(edit self, card: Card) {
 }
 
 pub fn Gallery.remove(edit self, id: Id) {
-  claim not @has(id)
-  claim every other in old @cards { other.id() == id or @cards.has(other) }
   claim @cards == (old @cards).filter(other => other.id() != id)
 
   @cards.retain(other => other.id() != id)

@@ -27,7 +27,7 @@ fn drawn(lamp: Lamp, is_long: Bool = false) -> Drawing {
 }
 
 fn Tab.save(edit self, drawing: Drawing) {
-  @backlog.keep(drawing, @stored)
+  @backlog.save(drawing, @stored)
   @store()
 }
 
@@ -43,7 +43,7 @@ fn Tab.delete(edit self, at: Int) {
   @store()
 }
 
-fn Tab.keep(edit self, offer: Int) {
+fn Tab.keep_it(edit self, offer: Int) {
   if @wall.take_back(@deletions.remove(offer), @shown(), @stored) is some(back) {
     @backlog.add(back.card.id(), :put_back(back.card.lamp, back.older))
   }
@@ -69,7 +69,7 @@ test "a drawing that's deleted and saved again and again comes back once" {
   }
 
   for offer in [each(0..3), each(0..2), 0] {
-    tab.keep(offer)
+    tab.keep_it(offer)
     expect tab.lamps().size == 2 and tab.lamps().has(lamp)
   }
 }
@@ -80,9 +80,9 @@ test "saving a drawing again stands for just one of two look-alikes" {
   for at in [0, 1] { tab.delete(at) }
   tab.save(drawn(:jade))
   (first, last) = each((0, [Lamp.jade, :rose, :jade]), (1, [Lamp.jade, :jade, :rose]))
-  tab.keep(first)
+  tab.keep_it(first)
   expect tab.lamps() == [:jade, :rose]
-  tab.keep(0)
+  tab.keep_it(0)
   expect tab.lamps() == last
 }
 
@@ -91,7 +91,7 @@ test "a card that's only given a deleted one's lamp doesn't stand for it" {
   tab.delete(0)
   tab.save(drawn(:jade))
   tab.relight(0, :amber)
-  tab.keep(0)
+  tab.keep_it(0)
   expect tab.lamps() == [:amber, :amber]
 }
 
@@ -100,11 +100,11 @@ test "a drawing that's saved again and relit is a card of its own from then on" 
   tab.delete(1)
   tab.save(drawn(:amber))
   tab.relight(0, :jade)
-  tab.keep(0)
+  tab.keep_it(0)
   expect tab.lamps() == [:jade, :rose, :amber]
   tab.relight(0, :amber)
   tab.delete(each(0, 2))
-  tab.keep(0)
+  tab.keep_it(0)
   expect tab.lamps() == [:amber, :rose, :amber]
 }
 
@@ -121,7 +121,7 @@ test "after another tab's changes, a card goes ahead of the first older one that
   var other = tab_with(left)
   other.save(drawn(:amber, is_long: true))
   tab.stored = other.stored
-  tab.keep(0)
+  tab.keep_it(0)
   expect tab.lamps() == [Lamp.amber] + expected
 }
 
@@ -176,7 +176,7 @@ test "a tab's gallery agrees with a list that only hides what's deleted" (seed: 
         offer = rng.below(offered.size)
         at = index_of(offered.remove(offer), model)
         is_kept = rng.below(6) > 0
-        if is_kept { tab.keep(offer) } else { tab.wall.close(tab.deletions.remove(offer)) }
+        if is_kept { tab.keep_it(offer) } else { tab.wall.close(tab.deletions.remove(offer)) }
         if is_kept and not shown.any(one => one.family == model[at].family) {
           model[at].is_hidden = false
         } else {

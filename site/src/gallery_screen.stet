@@ -1,6 +1,7 @@
 // The saved drawings, each of which is poured again to make its picture.
 import browser
 import icons { Icon }
+import ./collection
 import ./play
 import ./rules/card { Card }
 import ./rules/drawing { Drawing }
@@ -14,17 +15,19 @@ const page_size = 12
 
 pub view GalleryScreen() {
   var most_shown = page_size
+  live cards = collection.shown.cards
+  live unreadable_count = collection.shown.unreadable.size
 
   <div class="gallery" tabindex="-1">
-    if studio.has_unsaved_changes {
+    if collection.has_unsaved_changes {
       <p class="unsaved" role="status">"Some changes aren't saved yet."</p>
     }
-    if studio.unreadable_count > 0 {
+    if @unreadable_count > 0 {
       <p class="unreadable muted">
-        "{studio.unreadable_count.with_noun("drawing", "drawings")} can't be read."
+        "{@unreadable_count.with_noun("drawing", "drawings")} can't be read."
       </p>
     }
-    if studio.cards.is_empty() {
+    if @cards.is_empty() {
       <div class="nothing">
         <h2>"No drawings yet"</h2>
         <p class="muted">
@@ -34,11 +37,11 @@ pub view GalleryScreen() {
       </div>
     } else {
       <ul>
-        for index, card in studio.cards if index < @most_shown key card.id() {
-          <CardView card={card} name="Drawing {studio.cards.size - index}"/>
+        for index, card in @cards if index < @most_shown key card.id() {
+          <CardView card={card} name="Drawing {@cards.size - index}"/>
         }
       </ul>
-      if studio.cards.size > @most_shown {
+      if @cards.size > @most_shown {
         <button class="more" on.click={@most_shown += page_size}>"Show older drawings"</button>
       }
     }
@@ -55,7 +58,7 @@ view CardView(card: Card, name: Str) {
       <Tool icon={icons.play} label="Pour it again" on.press={studio.open(drawing)}/>
       <Tool icon={icons.link} label="Copy a link" on.press={sharing.copy_link(drawing)}/>
       <Tool icon={icons.download} label="Download a picture" on.press={sharing.download(drawing)}/>
-      <Tool icon={icons.trash_2} label="Delete" on.press={studio.delete(card)}/>
+      <Tool icon={icons.trash_2} label="Delete" on.press={collection.delete(card)}/>
     </div>
     <div class="bulbs" role="group" aria-label="Lamp for {name}">
       for lamp in Lamp.all {
@@ -64,7 +67,7 @@ view CardView(card: Card, name: Str) {
           aria-label={lamp.label}
           aria-pressed={card.lamp == lamp}
           data-tip={lamp.label}
-          on.click={studio.relight(card, lamp)}
+          on.click={collection.relight(card, lamp)}
         >
           <span class="bulb" style.--glow={lamp.glow}></span>
         </button>

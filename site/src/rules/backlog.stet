@@ -1,4 +1,5 @@
-// The changes that a tab has made to the gallery, and that the browser hasn't stored yet.
+// The changes that a tab has made to the gallery, and that the browser hasn't stored yet. This is
+// one part of a TabGallery (tab_gallery.stet).
 import ./card { Card, Id }
 import ./drawing { Drawing }
 import ./gallery { Gallery }

@@ -1,4 +1,5 @@
-// The drawings that someone has saved, with the newest first.
+// The drawings that someone has saved, with the newest first. tab_gallery.stet says how a tab
+// changes them.
 import json { Json, RawJson }
 import ./card { Card, Id, free_id, told_apart }
 import ./drawing { Drawing }

@@ -1,5 +1,5 @@
 // A tab's cards together with the gaps that its deletions have left, so that those can be taken
-// back in any order.
+// back in any order. This is one part of a TabGallery (tab_gallery.stet).
 import ./card { Card, Id, free_id }
 import ./drawing { Drawing }
 import ./gallery { Gallery }

@@ -1,25 +1,23 @@
 import random
-import ./backlog { Backlog }
 import ./bench { Swing }
-import ./lamp { Lamp }
 import ./release { Release }
 
-// A tab's gallery without its page. The deletions are those on offer, with the oldest first.
+// This stands in for the browser's storage and for the toasts. The deletions are those on offer,
+// with the oldest first.
 data Tab {
+  gallery: TabGallery = TabGallery(),
   stored: Gallery = Gallery {},
-  backlog: Backlog = Backlog(),
-  wall: Wall = Wall(),
   deletions: List<Deletion> = [],
   is_full: Bool = false,
 }
 
-fn Tab.shown(self) -> Gallery { @backlog.applied_to(@stored) }
+fn Tab.shown(self) -> Gallery { @gallery.shown(@stored) }
 
 fn Tab.lamps(self) -> List<Lamp> { @shown().cards.map(card => card.lamp) }
 
 fn Tab.store(edit self) {
   if not @is_full { @stored = @shown() }
-  @backlog.drop_done(@stored)
+  @gallery.drop_done(@stored)
 }
 
 fn drawn(lamp: Lamp, is_long: Bool = false) -> Drawing {
@@ -27,27 +25,22 @@ fn drawn(lamp: Lamp, is_long: Bool = false) -> Drawing {
 }
 
 fn Tab.save(edit self, drawing: Drawing) {
-  @backlog.save(drawing, @stored)
+  @gallery.save(drawing, @stored)
   @store()
 }
 
 fn Tab.relight(edit self, at: Int, lamp: Lamp) {
-  @backlog.relight(@shown().cards[at].id(), lamp)
+  @gallery.relight(@shown().cards[at], lamp)
   @store()
 }
 
 fn Tab.delete(edit self, at: Int) {
-  card = @shown().cards[at]
-  @deletions.push(@wall.take_down(card, @shown()) else panic("it's shown"))
-  @backlog.add(card.id(), :remove)
+  @deletions.push(@gallery.delete(@shown().cards[at], @stored) else panic("it's shown"))
   @store()
 }
 
 fn Tab.keep_it(edit self, offer: Int) {
-  if @wall.take_back(@deletions.remove(offer), @shown(), @stored) is some(back) {
-    @backlog.add(back.card.id(), :put_back(back.card.lamp, back.older))
-  }
-
+  @gallery.take_back(@deletions.remove(offer), @stored)
   @store()
 }
 
@@ -176,7 +169,12 @@ test "a tab's gallery agrees with a list that only hides what's deleted" (seed: 
         offer = rng.below(offered.size)
         at = index_of(offered.remove(offer), model)
         is_kept = rng.below(6) > 0
-        if is_kept { tab.keep_it(offer) } else { tab.wall.close(tab.deletions.remove(offer)) }
+        if is_kept {
+          tab.keep_it(offer)
+        } else {
+          tab.gallery.let_stand(tab.deletions.remove(offer))
+        }
+
         if is_kept and not shown.any(one => one.family == model[at].family) {
           model[at].is_hidden = false
         } else {

@@ -1,23 +1,17 @@
 // The tries that have been made, and the list of them for the puzzle that's being played.
-import storage
-import widgets/toasts
 import ./play
 import ./quest
 import ./rules/patch { Reading }
 import ./rules/release { Release }
 import ./rules/shortlist { Row }
 import ./rules/tries { Stored, Try }
-
-// A slot whose save has failed stops following other tabs. So `stored` is only ever read, and
-// `saved` only ever set.
-live stored = storage.slot("tries", Stored { tries: [] }, from_text: tries.from_text)
-live saved = storage.slot("tries", Stored { tries: [] }, from_text: tries.from_text)
+import ./saving
 
 // This tab's tries that the browser hasn't stored yet, with the newest first.
 var unsaved = List<Try>()
 
 pub live has_unsaved = not @unsaved.is_empty()
-live all_tries = @unsaved + @stored.value.tries
+live all_tries = @unsaved + saving.tries.stored.tries
 
 // The rows that were last worked out, so that their aims needn't be poured again.
 var known = List<Row>()
@@ -49,18 +43,18 @@ task remember_rows {
 // Call this as a release on the puzzle runs its funnel empty. It stores that try, and any that
 // failed before it, with all that other tabs have stored.
 pub fn note_try(aim: Release) {
-  @stored.read_again()
-  @best_before = @best?.readings
-  @unsaved.insert(0, Try(quest.number, aim, Clock.now(), @all_tries))
-  @known = @scored
-  kept = shortlist.trimmed(@all_tries, quest.number, quest.puzzle, @known)
-  @saved.set(Stored { tries: kept })
-  @stored.read_again()
-  if @saved.has_failed { @unsaved.retain(attempt => kept.has(attempt)) } else { @unsaved.clear() }
-}
+  var kept = List<Try>()
+  saving.tries.save(() => {
+    @best_before = @best?.readings
+    @unsaved.insert(0, Try(quest.number, aim, Clock.now(), @all_tries))
+    @known = @scored
+    kept = shortlist.trimmed(@all_tries, quest.number, quest.puzzle, @known)
+    Stored { tries: kept }
+  })
 
-task report_unreadable {
-  run while @stored.is_unreadable
-
-  toasts.show("The tries that this browser had saved couldn't be read.", kind: :warning)
+  if saving.tries.has_failed {
+    @unsaved.retain(attempt => kept.has(attempt))
+  } else {
+    @unsaved.clear()
+  }
 }

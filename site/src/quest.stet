@@ -1,21 +1,16 @@
 // The puzzle that's being played, and the record of those that have been solved.
 import router
-import storage
-import widgets/toasts
 import ./play
 import ./rules/levels { Number }
 import ./rules/patch { Reading, read_all }
 import ./rules/progress { Hint, Hints, Progress, follows_hints, with_hints }
 import ./rules/puzzle { Verdict }
 import ./rules/score { Percent, score_of }
+import ./saving
 
-// A slot whose save has failed holds on to the change, but stops following other tabs. So `stored`
-// is only ever read, and `saved` only ever set. `stored` passes over a bad record, while `saved`
-// reports it, and keeps a copy of the text that it replaces.
-live stored = storage.slot("progress", Progress {}, from_text: progress.from_text)
-live saved = storage.slot("progress", Progress {})
-pub live record = @stored.value.merged(@saved.value)
-pub live has_unsaved_solutions = @record.best != @stored.value.best
+// Merging never makes a record worse, so a failed save needs no backlog. It's simply merged in.
+pub live record = saving.progress.stored.merged(saving.progress.held)
+pub live has_unsaved_solutions = @record.best != saving.progress.stored.best
 
 pub var number: Number = @record.first_unsolved()
 
@@ -69,7 +64,7 @@ pub fn take_hint() {
 
 // Call this as a puzzle's funnel is let go, since later hints can't have helped that swing.
 pub fn note_release() {
-  @stored.read_again()
+  saving.progress.read_again()
   @hints_before_release = @record.hints_taken(@number)
 }
 
@@ -83,11 +78,11 @@ pub fn note_solution() {
 
 // Stores this change, and any that failed before it, with all that other tabs have stored.
 fn change_record(make_change: fn(edit Progress)) {
-  @stored.read_again()
-  var changed = copy @record
-  make_change(edit changed)
-  @saved.set(changed)
-  @stored.read_again()
+  saving.progress.save(() => {
+    var changed = copy @record
+    make_change(edit changed)
+    changed
+  })
 }
 
 task ask_before_leaving {
@@ -99,16 +94,10 @@ task ask_before_leaving {
 // Until a hint is stored, another tab or a reload would forget it, so it can't wait for a later
 // save.
 task store_hints {
-  run while @saved.has_failed and @record.hinted != @stored.value.hinted
+  run while saving.progress.has_failed and @record.hinted != saving.progress.stored.hinted
 
   loop {
     await sleep(1s)
     change_record(_ => {})
   }
-}
-
-task report_unreadable {
-  run while @saved.is_unreadable
-
-  toasts.show("The record of the puzzles that you've solved couldn't be read.", kind: :warning)
 }

@@ -4,6 +4,7 @@ import widgets/toasts
 import ./collection
 import ./play
 import ./rules/drawing { Drawing }
+import ./saving
 
 // A swing that's under way isn't part of the drawing until it ends.
 live current = Drawing { swings: play.bench.done, lamp: play.lamp }
@@ -11,12 +12,12 @@ live current = Drawing { swings: play.bench.done, lamp: play.lamp }
 pub live is_blank = play.bench.sand.in_funnel == play.bench.sand.total
 
 pub live is_saved =
-  not play.is_swinging and collection.shown.shows(@current) and not collection.has_save_failed
+  not play.is_swinging and collection.shown.shows(@current) and not saving.gallery.has_failed
 
 pub live can_save = not (@is_blank or play.is_swinging or @is_saved)
 
 // The gallery also shows the backlog, but only a drawing that the browser has kept is called saved.
-tested claim if @is_saved { collection.in_storage.shows(@current) }
+tested claim if @is_saved { saving.gallery.stored.shows(@current) }
 
 // The count of releases when a drawing was last finished or opened. Nothing saves itself until
 // there has been another, or a drawing would come back after being deleted.

@@ -37,12 +37,11 @@ pub fn relight(card: Card, lamp: Lamp) {
 pub action delete(card: Card) {
   overlap if running
 
-  // This comes before storage is read again, so that even a frozen tab finds the card that it
-  // shows.
-  deletion = @tab.delete(card, saving.gallery.stored) else return
+  // This step comes before storage is read again, so that a frozen tab still finds its card.
+  deletion = @tab.delete(card, @shown) else return
   store_after(() => {})
   if await toasts.show_with_button("The drawing was deleted.", "Keep it") {
-    store_after(() => @tab.take_back(deletion, saving.gallery.stored))
+    store_after(() => @tab.take_back(deletion, @shown, saving.gallery.stored))
   } else {
     @tab.let_stand(deletion)
   }

@@ -19,6 +19,7 @@ pub type TabGallery { backlog: Backlog, wall: Wall }
 
 pub fn TabGallery.new() -> TabGallery { TabGallery { backlog: Backlog(), wall: Wall() } }
 
+// This copies the whole gallery, so the steps that need it take the one that the caller has.
 pub fn TabGallery.shown(self, stored: Gallery) -> Gallery { @backlog.applied_to(stored) }
 
 pub fn TabGallery.save(edit self, drawing: Drawing, stored: Gallery) {
@@ -29,15 +30,15 @@ pub fn TabGallery.relight(edit self, card: Card, lamp: Lamp) { @backlog.relight(
 
 // It gives none if the card isn't shown. Otherwise the deletion has to end in `take_back` or
 // `let_stand`.
-pub fn TabGallery.delete(edit self, card: Card, stored: Gallery) -> Deletion? {
-  deletion = try @wall.take_down(card, @shown(stored))
+pub fn TabGallery.delete(edit self, card: Card, shown: Gallery) -> Deletion? {
+  deletion = try @wall.take_down(card, shown)
   @backlog.add(card.id(), :remove)
   deletion
 }
 
 // This is Keep it.
-pub fn TabGallery.take_back(edit self, deletion: Deletion, stored: Gallery) {
-  back = @wall.take_back(deletion, @shown(stored), stored) else return
+pub fn TabGallery.take_back(edit self, deletion: Deletion, shown: Gallery, stored: Gallery) {
+  back = @wall.take_back(deletion, shown, stored) else return
   @backlog.add(back.card.id(), :put_back(back.card.lamp, back.older))
 }
 

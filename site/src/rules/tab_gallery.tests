@@ -35,12 +35,13 @@ fn Tab.relight(edit self, at: Int, lamp: Lamp) {
 }
 
 fn Tab.delete(edit self, at: Int) {
-  @deletions.push(@gallery.delete(@shown().cards[at], @stored) else panic("it's shown"))
+  shown = @shown()
+  @deletions.push(@gallery.delete(shown.cards[at], shown) else panic("it's shown"))
   @store()
 }
 
 fn Tab.keep_it(edit self, offer: Int) {
-  @gallery.take_back(@deletions.remove(offer), @stored)
+  @gallery.take_back(@deletions.remove(offer), @shown(), @stored)
   @store()
 }
 

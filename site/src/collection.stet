@@ -30,7 +30,7 @@ pub fn save(drawing: Drawing) { store_after(() => @tab.save(drawing, saving.gall
 pub fn relight(card: Card, lamp: Lamp) {
   if lamp == card.lamp { return }
 
-  if play.free_drawing == card.drawing() { play.set_parked_free_lamp(lamp) }
+  play.relight_free_table(card.drawing(), lamp)
   store_after(() => @tab.relight(card, lamp))
 }
 

@@ -19,10 +19,20 @@ pub table Mode | label: Str {
 
 const first_free_aim = Release { knot: 3, pull_x: -300, pull_y: 60, flick_x: 60, flick_y: 220 }
 
+// A mode's own table. It stays as it is while another is in use.
+data Station { bench: Bench, aim: Release, lamp: Lamp = :amber }
+
+// What the table will have drawn if it's left alone.
+fn Station.drawing(self) -> Drawing { Drawing { swings: @bench.all_swings(), lamp: @lamp } }
+
 pub var mode = Mode.intro
-pub var bench = new_station(:intro).bench
-pub var aim = new_station(:intro).aim
-pub var lamp = Lamp.amber
+
+// A station is made when its mode is first chosen, so the one in use is always here.
+var stations = Map.of([Mode.intro], first => (first, new_station(first)))
+
+pub live bench = @stations[@mode].bench
+pub live aim = @stations[@mode].aim
+pub live lamp = @stations[@mode].lamp
 
 // How many times the player has let the funnel go over the free table.
 pub var free_releases = 0
@@ -30,10 +40,6 @@ pub var free_releases = 0
 // The proofs about playing a puzzle, and about pouring a drawing again, need these tables.
 tested claim if @mode == :puzzles { @bench.sand.total == measure and @bench.done.size <= 1 }
 tested claim if @mode == :free { @bench.sand.total == drawing.measures * measure }
-
-// Each mode has a table of its own, which waits here while another is in use.
-data Station { bench: Bench, aim: Release, lamp: Lamp = :amber }
-var parked = Map<Mode, Station>()
 
 // The place on the glass that the funnel is over.
 pub var funnel = Vector {}
@@ -44,23 +50,15 @@ pub live is_swinging = @bench.is_swinging()
 // The handles are put away during a swing, and on the first screen.
 pub live can_aim = @mode != :intro and not @is_swinging
 
-// What the free table will have drawn if it's left alone, even while it's out of sight.
-pub live free_drawing: Drawing? = if @mode == :free {
-  Drawing { swings: @bench.all_swings(), lamp: @lamp }
-} else {
-  @parked.get(:free).map(free => Drawing { swings: free.bench.all_swings(), lamp: free.lamp })
-}
+// The free table's drawing, whether or not it's in sight.
+pub live free_drawing = @stations.get(:free)?.drawing()
 
 pub fn switch_to(next: Mode) {
   if next == @mode { return }
 
   hand.cancel()
-  station = @parked.swap_remove(next) else new_station(next)
-  @parked[@mode] = Station { bench: @bench, aim: @aim, lamp: @lamp }
+  if not @stations.has(next) { @stations[next] = new_station(next) }
   @mode = next
-  @bench = station.bench
-  @aim = station.aim
-  @lamp = station.lamp
   @funnel = @bench.spout() else Vector {}
 }
 
@@ -72,32 +70,32 @@ fn new_station(for_mode: Mode) -> Station {
   }
 }
 
-pub fn set_aim(release: Release) { @aim = release }
+pub fn set_aim(release: Release) { @stations[@mode].aim = release }
 
-pub fn set_lamp(chosen: Lamp) { @lamp = chosen }
+pub fn set_lamp(chosen: Lamp) { @stations[@mode].lamp = chosen }
 
-// The free table is out of sight while the gallery is open.
-pub fn set_parked_free_lamp(chosen: Lamp) {
-  if edit @parked.get(:free) is some(free) { free.lamp = chosen }
+// Gives the free table this lamp, if that's the very drawing on it.
+pub fn relight_free_table(drawn: Drawing, chosen: Lamp) {
+  if @free_drawing == drawn { @stations[:free].lamp = chosen }
 }
 
 pub fn start_over(release: Release) {
-  @bench.sweep()
-  @aim = release
+  @stations[@mode].bench.sweep()
+  @stations[@mode].aim = release
 }
 
 // Starts to pour a drawing again, on clean glass.
 pub fn load(saved: Drawing) {
-  @bench.load(saved.swings)
-  @lamp = saved.lamp
-  @aim = saved.swings.last()?.release else @aim
+  @stations[@mode].bench.load(saved.swings)
+  @stations[@mode].lamp = saved.lamp
+  @stations[@mode].aim = saved.swings.last()?.release else @aim
 }
 
 // A puzzle is solved by one release, so only a free drawing keeps its earlier sand.
 pub fn let_go() {
   if @mode == :free and @bench.is_empty() { studio.set_aside() }
   if @mode == :puzzles { quest.note_release() }
-  @bench.let_go(@aim, keeps_sand: @mode == :free)
+  @stations[@mode].bench.let_go(@aim, keeps_sand: @mode == :free)
   if @mode == :free { @free_releases += 1 }
   @funnel = @aim.pull()
 }
@@ -117,7 +115,7 @@ pub fn skip() { swing_on(it => it.finish()) }
 // A swing that runs a puzzle's funnel empty is a try, whether it's waited for or skipped.
 fn swing_on(pass_time: fn(edit Bench)) {
   swing = @bench.swing_under_way() else return
-  pass_time(edit @bench)
+  pass_time(edit @stations[@mode].bench)
   if @mode == :puzzles and @bench.is_empty() {
     quest.note_solution()
     journal.note_try(swing.release)
@@ -130,17 +128,17 @@ pub fn bring_back(release: Release) {
   claim quest.note_release never called and quest.take_hint never called
 
   hand.cancel()
-  @aim = release
-  @bench.lay(release)
+  @stations[@mode].aim = release
+  @stations[@mode].bench.lay(release)
   journal.stop_comparing()
 }
 
-pub fn stop() { @bench.stop() }
+pub fn stop() { @stations[@mode].bench.stop() }
 
-pub fn undo() { @bench.undo() }
+pub fn undo() { @stations[@mode].bench.undo() }
 
 pub fn take_funnel() {
-  @bench.stop()
+  @stations[@mode].bench.stop()
   @is_in_hand = true
 }
 

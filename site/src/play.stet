@@ -20,7 +20,14 @@ pub table Mode | label: Str {
 const first_free_aim = Release { knot: 3, pull_x: -300, pull_y: 60, flick_x: 60, flick_y: 220 }
 
 // A mode's own table. It stays as it is while another is in use.
-data Station { bench: Bench, aim: Release, lamp: Lamp = :amber }
+data Station {
+  bench: Bench,
+  aim: Release,
+  lamp: Lamp = :amber,
+
+  // Whether its latest swings come from a drawing that was opened, and not from the player's hand.
+  is_replay: Bool = false,
+}
 
 // What the table will have drawn if it's left alone.
 fn Station.drawing(self) -> Drawing { Drawing { swings: @bench.all_swings(), lamp: @lamp } }
@@ -33,9 +40,7 @@ var stations = Map.of([Mode.intro], first => (first, new_station(first)))
 pub live bench = @stations[@mode].bench
 pub live aim = @stations[@mode].aim
 pub live lamp = @stations[@mode].lamp
-
-// How many times the player has let the funnel go over the free table.
-pub var free_releases = 0
+pub live is_replay = @stations[@mode].is_replay
 
 // The proofs about playing a puzzle, and about pouring a drawing again, need these tables.
 tested claim if @mode == :puzzles { @bench.sand.total == measure and @bench.done.size <= 1 }
@@ -86,9 +91,11 @@ pub fn start_over(release: Release) {
 
 // Starts to pour a drawing again, on clean glass.
 pub fn load(saved: Drawing) {
-  @stations[@mode].bench.load(saved.swings)
-  @stations[@mode].lamp = saved.lamp
-  @stations[@mode].aim = saved.swings.last()?.release else @aim
+  edit station = @stations[@mode]
+  station.bench.load(saved.swings)
+  station.lamp = saved.lamp
+  station.aim = saved.swings.last()?.release else station.aim
+  station.is_replay = true
 }
 
 // A puzzle is solved by one release, so only a free drawing keeps its earlier sand.
@@ -96,7 +103,7 @@ pub fn let_go() {
   if @mode == :free and @bench.is_empty() { studio.set_aside() }
   if @mode == :puzzles { quest.note_release() }
   @stations[@mode].bench.let_go(@aim, keeps_sand: @mode == :free)
-  if @mode == :free { @free_releases += 1 }
+  @stations[@mode].is_replay = false
   @funnel = @aim.pull()
 }
 
@@ -112,11 +119,16 @@ pub fn advance(ticks: Size) {
 
 pub fn skip() { swing_on(it => it.finish()) }
 
-// A swing that runs a puzzle's funnel empty is a try, whether it's waited for or skipped.
+// When the player's own swing runs the funnel empty, whether it's waited for or skipped, a puzzle
+// has a try and a free drawing saves itself. A replay saves nothing, so a friend's drawing or a
+// deleted one doesn't enter the gallery unasked.
 fn swing_on(pass_time: fn(edit Bench)) {
   swing = @bench.swing_under_way() else return
   pass_time(edit @stations[@mode].bench)
-  if @mode == :puzzles and @bench.is_empty() {
+  if @is_replay or not @bench.is_empty() { return }
+
+  if @mode == :free { studio.save() }
+  if @mode == :puzzles {
     quest.note_solution()
     journal.note_try(swing.release)
   }

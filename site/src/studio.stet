@@ -19,17 +19,6 @@ pub live can_save = not (@is_blank or play.is_swinging or @is_saved)
 // The gallery also shows the backlog, but only a drawing that the browser has kept is called saved.
 tested claim if @is_saved { saving.gallery.stored.shows(@current) }
 
-// The count of releases when a drawing was last finished or opened. Nothing saves itself until
-// there has been another, or a drawing would come back after being deleted.
-var releases_seen = 0
-
-task save_when_finished {
-  run while play.mode == :free and play.bench.is_empty()
-
-  if @releases_seen != play.free_releases { save() }
-  @releases_seen = play.free_releases
-}
-
 live has_unsaved_table = play.free_drawing is some(drawn)
   and not drawn.swings.is_empty()
   and not collection.shown.shows(drawn)
@@ -52,14 +41,13 @@ pub fn sweep() {
 pub fn open(drawing: Drawing) {
   play.switch_to(:free)
   set_aside()
-  @releases_seen = play.free_releases
   play.load(drawing)
 }
 
 // Call this before the glass is cleared. It offers a way back, unless nothing would be lost.
 pub fn set_aside(notice: Str = "Your unsaved drawing was swept away.") {
   // The player's own swing ends here, but a drawing that's being poured again is kept whole.
-  if @releases_seen == play.free_releases { play.skip() } else { play.stop() }
+  if play.is_replay { play.skip() } else { play.stop() }
   if @can_save { offer_to_restore(@current, notice) }
 }
 

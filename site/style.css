@@ -55,8 +55,6 @@ main > [role="tabpanel"] { height: 100%; margin: 0; padding: 0 }
 
 .panel p { margin: 0 }
 
-.unsaved { color: #ff9d94 }
-
 /* A release can bring a toast, which mustn't cover Skip to the end. */
 .room:has(.toast) #release { scroll-margin-bottom: min(10rem, 32dvh) }
 

@@ -5,22 +5,9 @@
   outline: none;
 }
 
-/* On a phone it's the window that scrolls, and the line below has to stick to that. */
+/* On a phone it's the window that scrolls, and the "aren't saved yet" line has to stick to that. */
 @media (width < 46rem) {
   .gallery { overflow-y: visible }
-}
-
-/* It stays in sight, however far down the card that was changed is. */
-.unsaved {
-  position: sticky;
-  top: 0;
-  z-index: 1;
-  width: fit-content;
-  margin: 0 auto 1rem;
-  padding: 0.3rem 0.8rem;
-  border-radius: var(--radius);
-  background: #241c15;
-  pointer-events: none;
 }
 
 ul {

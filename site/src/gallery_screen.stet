@@ -2,6 +2,7 @@
 import browser
 import icons { Icon }
 import ./collection
+import ./not_saved_yet { NotSavedYet }
 import ./play
 import ./rules/card { Card }
 import ./rules/drawing { Drawing }
@@ -19,9 +20,7 @@ pub view GalleryScreen() {
   live unreadable_count = collection.shown.unreadable.size
 
   <div class="gallery" tabindex="-1">
-    if collection.has_unsaved_changes {
-      <p class="unsaved" role="status">"Some changes aren't saved yet."</p>
-    }
+    if collection.has_unsaved_changes { <NotSavedYet kind={:changes}/> }
     if @unreadable_count > 0 {
       <p class="unreadable muted">
         "{@unreadable_count.with_noun("drawing", "drawings")} can't be read."

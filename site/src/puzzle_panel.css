@@ -82,9 +82,6 @@ li {
   &.solved p { font: 1.3rem var(--font-heading) }
 }
 
-/* It's tucked in, since a laptop's window has little room to spare. */
-p.unsaved { margin-block: -0.2rem; font-size: 0.85rem; line-height: 1 }
-
 .hint { min-height: 1.25em; color: #f0a648; font-size: 0.85rem; line-height: 1.25 }
 
 /* Words that have gone keep their room, so that a slider doesn't jump as it's moved. */

@@ -1,6 +1,7 @@
 // What the panel says about a puzzle.
 import icons { Icon }
 import ./journal
+import ./not_saved_yet { NotSavedYet }
 import ./paint/patches { letter }
 import ./quest
 import ./rules/knot
@@ -14,9 +15,7 @@ pub view PuzzlePanel() {
   <Heading/>
   <Patches/>
   <Outcome/>
-  if quest.has_unsaved_solutions {
-    <p class="unsaved" role="status">"Some solutions aren't saved yet."</p>
-  }
+  if quest.has_unsaved_solutions { <NotSavedYet kind={:solutions}/> }
   <LatestHint/>
 }
 

@@ -3,7 +3,6 @@
 
   h3 { margin: 0 0 0.4rem; font: 500 0.85rem var(--font-sans) }
   p { margin: 0; font-size: 0.85rem }
-  .unsaved { margin-bottom: 0.4rem; font-size: 0.75rem }
   ol { display: grid; gap: 0.25rem; margin: 0; padding: 0; list-style: none }
   li { margin: 0 }
 }

@@ -1,5 +1,6 @@
 // The list of a puzzle's tries.
 import ./journal
+import ./not_saved_yet { NotSavedYet }
 import ./play
 import ./rules/release { Release }
 import ./rules/score { Percent }
@@ -7,7 +8,7 @@ import ./rules/score { Percent }
 pub view TryList() {
   <section class="tries" aria-label="Tries">
     <h3>"Tries"</h3>
-    if journal.has_unsaved { <p class="unsaved">"Some tries aren't saved yet."</p> }
+    if journal.has_unsaved { <NotSavedYet kind={:tries}/> }
     if journal.rows.is_empty() {
       <p class="muted">
         "Each release that empties the funnel is scored and kept here, so that you can bring it back."

@@ -5,13 +5,32 @@
 :root {
   --font-heading: "Iowan Old Style", "Palatino Linotype", Palatino, Georgia, serif;
   --font-size: 15px;
+
+  /* The dark room, the boxes in it and their lines. */
+  --room: #120f0c;
+  --raised: #241c15;
+  --divider: #2a221b;
+  --edge: #3a2f25;
+  --bright-edge: #8a6a45;
+
+  /* What stands out. Amber is the palette's color too. */
+  --cream: #ffe9c2;
+  --amber: #f0a648;
+  --sand: #b97b3e;
+  --solved: #4fae72;
+  --good-text: #8fe0ac;
+  --bad-text: #ff9d94;
+
+  /* In a narrow window, the table is held at the top and is at most this high (src/stage.css).
+     Whatever is scrolled into view has to stop below it, so scroll-padding-top uses this too. */
+  --phone-table-height: 52dvh;
 }
 
 .room {
   display: grid;
   grid-template-rows: auto minmax(0, 1fr);
   height: 100dvh;
-  background: #120f0c;
+  background: var(--room);
 }
 
 .room > header {
@@ -21,10 +40,10 @@
   justify-content: space-between;
   gap: 0.25rem 1.5rem;
   padding: 0.6rem 1.5rem;
-  border-bottom: 1px solid #2a221b;
+  border-bottom: 1px solid var(--divider);
 }
 
-h1, h2 { margin: 0; color: #ffe9c2; font-family: var(--font-heading); font-weight: 500 }
+h1, h2 { margin: 0; color: var(--cream); font-family: var(--font-heading); font-weight: 500 }
 h1 { font-size: 1.3rem }
 h2 { font-size: 1.5rem }
 
@@ -41,7 +60,7 @@ main > [role="tabpanel"] { height: 100%; margin: 0; padding: 0 }
   flex-direction: column;
   width: 24rem;
   overflow-y: auto;
-  border-inline-start: 1px solid #2a221b;
+  border-inline-start: 1px solid var(--divider);
   background: #19140f;
 }
 
@@ -92,7 +111,7 @@ main > [role="tabpanel"] { height: 100%; margin: 0; padding: 0 }
 @media (width < 46rem) {
   .room { display: block; height: auto; min-height: 100dvh }
   .room > header { padding-inline: 1rem }
-  :root { scroll-padding-top: min(52dvh, 92vw) }
+  :root { scroll-padding-top: min(var(--phone-table-height), 92vw) }
   .workshop { grid-template-columns: minmax(0, 1fr); height: auto }
   .beside { width: auto; overflow-y: visible; border: 0; background: none }
   .panel { padding: 1rem }

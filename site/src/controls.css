@@ -34,8 +34,8 @@ output, .number { color: var(--muted-foreground); font-weight: 400 }
   .bar { display: flex; height: 6px; border-radius: 3px; overflow: hidden }
   .bar span { background: var(--place) }
 
-  :is(.bar, dl) > :nth-child(1) { --place: #b97b3e }
-  :is(.bar, dl) > :nth-child(2) { --place: #ffe9c2 }
+  :is(.bar, dl) > :nth-child(1) { --place: var(--sand) }
+  :is(.bar, dl) > :nth-child(2) { --place: var(--cream) }
   :is(.bar, dl) > :nth-child(3) { --place: #7d8694 }
 
   dl { display: grid; grid-template-columns: repeat(3, 1fr); gap: 0; margin: 0.5rem 0 0 }

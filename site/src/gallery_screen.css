@@ -27,7 +27,7 @@ canvas {
   height: auto;
   border: 8px solid #3d281a;
   border-radius: 8px;
-  background: #241c15;
+  background: var(--raised);
   box-shadow: 0 0 40px color-mix(in srgb, var(--glow) 18%, transparent);
 }
 
@@ -46,7 +46,7 @@ canvas {
   margin-top: 0.25rem;
 
   button { border-radius: 50% }
-  [aria-pressed="true"] .bulb { outline: 2px solid #ffe9c2; outline-offset: 3px }
+  [aria-pressed="true"] .bulb { outline: 2px solid var(--cream); outline-offset: 3px }
 }
 
 .unreadable { margin: 0 0 1.5rem }

@@ -22,9 +22,9 @@ li {
     position: absolute;
     inset-inline-start: 0;
     width: 1.8rem;
-    border: 1px solid #8a6a45;
+    border: 1px solid var(--bright-edge);
     border-radius: 50%;
-    color: #ffe9c2;
+    color: var(--cream);
     line-height: 1.7rem;
     text-align: center;
   }

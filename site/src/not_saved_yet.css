@@ -1,4 +1,4 @@
-.unsaved { color: #ff9d94 }
+.unsaved { color: var(--bad-text) }
 
 /* It stays in sight, however far down the gallery the card that was changed is. */
 .of-changes {
@@ -9,7 +9,7 @@
   margin: 0 auto 1rem;
   padding: 0.3rem 0.8rem;
   border-radius: var(--radius);
-  background: #241c15;
+  background: var(--raised);
   pointer-events: none;
 }
 

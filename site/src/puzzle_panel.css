@@ -7,17 +7,17 @@
     display: grid;
     place-items: center;
     height: 1.7rem;
-    border: 1px solid #3a2f25;
+    border: 1px solid var(--edge);
     border-radius: 5px;
     color: var(--muted-foreground);
     font-size: 0.78rem;
   }
 
-  button:hover { border-color: #8a6a45 }
-  .helped { border-color: #4fae72; color: #8fe0ac }
-  .unaided { border-color: #4fae72; background: #4fae72; color: #08200f; font-weight: 600 }
-  [aria-current="true"] { border-color: #ffe9c2; box-shadow: 0 0 0 1px #ffe9c2 }
-  [aria-current="true"]:not(.unaided) { color: #ffe9c2 }
+  button:hover { border-color: var(--bright-edge) }
+  .helped { border-color: var(--solved); color: var(--good-text) }
+  .unaided { border-color: var(--solved); background: var(--solved); color: #08200f; font-weight: 600 }
+  [aria-current="true"] { border-color: var(--cream); box-shadow: 0 0 0 1px var(--cream) }
+  [aria-current="true"]:not(.unaided) { color: var(--cream) }
 }
 
 hgroup p { font-size: 0.9rem; line-height: 1.3 }
@@ -53,11 +53,11 @@ li {
   }
 
   .count { display: flex; align-items: center; gap: 0.3rem }
-  .gain { margin-inline-start: 1.7rem; color: #ffe9c2; font-size: 0.72rem; line-height: 0.7rem }
+  .gain { margin-inline-start: 1.7rem; color: var(--cream); font-size: 0.72rem; line-height: 0.7rem }
 
   &.darken { --tone: #5c4127 }
-  &.darken.met { --tone: #14813a; color: #8fe0ac }
-  &.keep_clear { --tone: #cf2424; color: #ff9d94 }
+  &.darken.met { --tone: #14813a; color: var(--good-text) }
+  &.keep_clear { --tone: #cf2424; color: var(--bad-text) }
   &.keep_clear.met { --tone: #0b76a3; color: inherit }
 }
 
@@ -70,19 +70,19 @@ li {
   min-height: 3.1rem;
   padding: 0.25rem 0.5rem 0.25rem 0.8rem;
   border-radius: var(--radius);
-  background: #241c15;
+  background: var(--raised);
   font-size: 0.85rem;
   line-height: 1.25;
   transition: background 0.4s;
 
   [role="status"] { display: flex; align-items: center; gap: 0.55rem }
-  strong { color: #ffe9c2; font: 1.15rem var(--font-heading) }
+  strong { color: var(--cream); font: 1.15rem var(--font-heading) }
   button { flex: none }
   &.solved { background: #17502c }
   &.solved p { font: 1.3rem var(--font-heading) }
 }
 
-.hint { min-height: 1.25em; color: #f0a648; font-size: 0.85rem; line-height: 1.25 }
+.hint { min-height: 1.25em; color: var(--amber); font-size: 0.85rem; line-height: 1.25 }
 
 /* Words that have gone keep their room, so that a slider doesn't jump as it's moved. */
 .hint:empty::before { content: attr(data-words); visibility: hidden }

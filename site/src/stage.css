@@ -35,8 +35,8 @@ canvas {
     top: 0;
     z-index: 1;
     width: 100%;
-    max-height: 52dvh;
+    max-height: var(--phone-table-height);
     aspect-ratio: 840 / 770;
-    background-color: #120f0c;
+    background-color: var(--room);
   }
 }

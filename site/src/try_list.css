@@ -15,23 +15,23 @@ button {
   width: 100%;
   min-height: 2.6rem;
   padding: 0.25rem 0.4rem;
-  border: 1px solid #3a2f25;
+  border: 1px solid var(--edge);
   border-radius: 5px;
   font-variant-numeric: tabular-nums;
   text-align: start;
 }
 
-.best button { border-color: #b97b3e; background: #2b2015 }
-li button:hover { border-color: #8a6a45 }
-li button[aria-current="true"] { border-color: #ffe9c2 }
+.best button { border-color: var(--sand); background: #2b2015 }
+li button:hover { border-color: var(--bright-edge) }
+li button[aria-current="true"] { border-color: var(--cream) }
 
 .score {
   display: grid;
   text-align: center;
   line-height: 1.15;
 
-  strong { color: #ffe9c2; font-size: 0.95rem; font-weight: 600 }
-  small { color: #f0a648; font-size: 0.72rem; font-weight: 600 }
+  strong { color: var(--cream); font-size: 0.95rem; font-weight: 600 }
+  small { color: var(--amber); font-size: 0.72rem; font-weight: 600 }
 }
 
 .aim {

@@ -4,6 +4,7 @@ import ../rules/glass
 import ../rules/lamp { Lamp }
 import ../rules/sand { Sand }
 import ../rules/vector { Vector }
+import ./colors
 import ./shapes { box, fill, stroke }
 
 const width = F64(glass.width)
@@ -32,8 +33,8 @@ pub fn paint(pen: CanvasRenderingContext2D, plate: Plate, lamp: Lamp) {
   box(pen, Vector { y: 16.0 }, outer_width, outer_height, 14.0)
   fill(pen, "#1d120b")
   box(pen, Vector {}, outer_width, outer_height, 14.0)
-  fill(pen, "#3d281a")
-  stroke(pen, "#573a25", 1.5)
+  fill(pen, colors.wood)
+  stroke(pen, colors.wood_edge, 1.5)
 
   // The lamp's light spills onto the wood.
   for ring in 1..=12 {

@@ -4,6 +4,7 @@ import ../rules/knot { Rhythm }
 import ../rules/layout
 import ../rules/release { Release, ticks_a_swing }
 import ../rules/vector { Vector }
+import ./colors
 import ./shapes { circle, fill, label, line, stroke }
 
 const ink = "#7b2fd0"
@@ -60,7 +61,7 @@ pub fn paint_scale(pen: CanvasRenderingContext2D, zoom: F64) {
     place = layout.knot_place(rhythm.notch, Vector {})
     side = Vector { x: if index % 2 == 0 { 1.0 } else { -1.0 } }
     line(pen, [place + side * 14.0, place + side * 28.0])
-    stroke(pen, "#d9694a", 1.5)
+    stroke(pen, colors.cord, 1.5)
     label(pen, rhythm.label(), place + side * (26.0 + 22.0 * zoom), "#8c2a14", zoom)
   }
 }

@@ -4,6 +4,7 @@ import math
 import ../rules/knot { Knot }
 import ../rules/layout { above, beam_height, hook_height, rim_height, spout_height }
 import ../rules/vector { Vector }
+import ./colors
 import ./shapes { box, circle, fill, line, oval, stroke }
 
 const brass = "#d9a94e"
@@ -28,8 +29,8 @@ pub fn paint_gantry(pen: CanvasRenderingContext2D) {
   }
 
   box(pen, Vector { y: -beam_height - 14.0 }, 2.0 * leg_offset + 28.0, 18.0, 5.0)
-  fill(pen, "#3d281a")
-  stroke(pen, "#573a25", 1.5)
+  fill(pen, colors.wood)
+  stroke(pen, colors.wood_edge, 1.5)
 }
 
 pub fn paint_cord(pen: CanvasRenderingContext2D, notch: Knot, funnel: Vector) {
@@ -37,8 +38,8 @@ pub fn paint_cord(pen: CanvasRenderingContext2D, notch: Knot, funnel: Vector) {
   eyes = [Vector { x: -arm_offset, y: -beam_height }, Vector { x: arm_offset, y: -beam_height }]
   for end in [eyes[0], eyes[1], above(funnel, hook_height)] {
     line(pen, [knot, end])
-    stroke(pen, "#4a1710", 3.2)
-    stroke(pen, "#d9694a", 1.6)
+    stroke(pen, colors.cord_edge, 3.2)
+    stroke(pen, colors.cord, 1.6)
   }
 
   for eye in eyes {
@@ -51,7 +52,7 @@ pub fn paint_knot(pen: CanvasRenderingContext2D, notch: Knot, funnel: Vector) {
   knot = layout.knot_place(notch, funnel)
   circle(pen, knot, 10.0)
   fill(pen, "#d9482b")
-  stroke(pen, "#4a1710", 1.5)
+  stroke(pen, colors.cord_edge, 1.5)
   circle(pen, knot + Vector { x: -3.0, y: -3.5 }, 3.0)
   fill(pen, "#ffffff70")
 }

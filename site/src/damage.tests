@@ -3,7 +3,7 @@
 import random
 import test_tabs { BrowserTab, css }
 import ./helpers {
-  bow, captions, delete, down, halo, open_after_near_misses, open_page, open_puzzle,
+  bow, captions, delete, down, halo, names, open_after_near_misses, open_page, open_puzzle,
   open_with_stored, pour, scores, solved, to_and_fro,
 }
 
@@ -19,8 +19,8 @@ fn list_text(name: Str, entries: [Text]) -> Text { "\{\"{name}\":[{entries.join(
 
 // Each drawing's name and caption.
 fn cards(tab: BrowserTab) -> List<Text> {
-  shown = captions(tab)
-  List.filled_by(shown.size, i => "{tab.name_of(css("li:nth-child({i + 1}) canvas"))}: {shown[i]}")
+  (shown, named) = (captions(tab), names(tab))
+  List.filled_by(shown.size, i => "{named[i]}: {shown[i]}")
 }
 
 test "a drawing with an unknown lamp hides no other, and outlasts a deletion and a save" {

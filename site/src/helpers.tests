@@ -162,6 +162,13 @@ pub fn captions(tab: BrowserTab) -> List<Text> {
   tab.texts(css(".caption small"))
 }
 
+// The cards' names, from the top.
+pub fn names(tab: BrowserTab) -> List<Text> {
+  List.filled_by(tab.count(css(".gallery li")), i => {
+    tab.name_of(css(".gallery li:nth-child({i + 1}) canvas"))
+  })
+}
+
 // A button on the card at this place in the gallery, where the top one is 1.
 pub fn on_card(place: Int, label: Str) -> Text {
   css(".gallery li:nth-child({place}) [aria-label='{label}']")

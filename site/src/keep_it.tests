@@ -2,8 +2,8 @@
 import random
 import test_tabs { BrowserTab, css, wait }
 import ./helpers {
-  across, aim_of, bulb, captions, delete, down, lamps, open_after_saving, open_gallery, open_page,
-  open_studio, pour, pour_again,
+  across, aim_of, bulb, captions, delete, down, lamps, names, open_after_saving, open_gallery,
+  open_page, open_studio, pour, pour_again,
 }
 import ./rules/lamp { Lamp }
 
@@ -15,13 +15,6 @@ fn keep_it(tab: BrowserTab, toast: Int) {
 }
 
 fn place_of(lamp: Text, among: [Text]) -> Int { 1 + (among.find(lamp) else panic("it's there")) }
-
-// The cards' names, from the top.
-fn names(tab: BrowserTab) -> List<Text> {
-  List.filled_by(tab.count(css(".gallery li")), i => {
-    tab.name_of(css(".gallery li:nth-child({i + 1}) canvas"))
-  })
-}
 
 fn numbered(from: Int, down_to: Int) -> List<Text> {
   List.filled_by(from - down_to + 1, i => "Drawing {from - i}")

@@ -12,9 +12,9 @@ data Place {
   card: Card,
   is_gap: Bool = false,
 
-  // Whether another card has taken this gap's id, by being saved with the swings and the lamp that
-  // this one first had. The id then says nothing about this place, and its card needs a new one to
-  // come back.
+  // Whether another card has taken this gap's id, as one does if it's saved with the swings and the
+  // lamp that this one first had. The id then says nothing about this place, and its card needs a
+  // new one to come back.
   has_lost_id: Bool = false,
 
   // Two places may be one drawing that was deleted and saved again, if each has the other here.

@@ -103,9 +103,9 @@ pub view SwingButtons() {
 // Accounts for every grain.
 pub view Tally() {
   live places = [
-    ("In the funnel", play.bench.sand.in_funnel),
-    ("On the glass", play.bench.sand.on_glass),
-    ("Off the edge", play.bench.sand.off_edge),
+    ("In the funnel", play.station.bench.sand.in_funnel),
+    ("On the glass", play.station.bench.sand.on_glass),
+    ("Off the edge", play.station.bench.sand.off_edge),
   ]
 
   <div class="tally">

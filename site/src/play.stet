@@ -20,7 +20,7 @@ pub table Mode | label: Str {
 const first_free_aim = Release { knot: 3, pull_x: -300, pull_y: 60, flick_x: 60, flick_y: 220 }
 
 // A mode's own table. It stays as it is while another is in use.
-data Station {
+pub data Station {
   bench: Bench,
   aim: Release,
   lamp: Lamp = :amber,
@@ -34,37 +34,42 @@ fn Station.drawing(self) -> Drawing { Drawing { swings: @bench.all_swings(), lam
 
 pub var mode = Mode.intro
 
-// A station is made when its mode is first chosen, so the one in use is always here.
-var stations = Map.of([Mode.intro], first => (first, new_station(first)))
+// The station that's in use, and those of the other modes that have been visited.
+pub var station = new_station(:intro)
+var parked = Map<Mode, Station>()
 
-pub live bench = @stations[@mode].bench
-pub live aim = @stations[@mode].aim
-pub live lamp = @stations[@mode].lamp
-pub live is_replay = @stations[@mode].is_replay
+// The bench has no such short name, since a live value would compare all its sand at each change.
+pub live aim = @station.aim
+pub live lamp = @station.lamp
 
 // The proofs about playing a puzzle, and about pouring a drawing again, need these tables.
-tested claim if @mode == :puzzles { @bench.sand.total == measure and @bench.done.size <= 1 }
-tested claim if @mode == :free { @bench.sand.total == drawing.measures * measure }
+tested claim if @mode == :puzzles {
+  @station.bench.sand.total == measure and @station.bench.done.size <= 1
+}
+
+tested claim if @mode == :free { @station.bench.sand.total == drawing.measures * measure }
 
 // The place on the glass that the funnel is over.
 pub var funnel = Vector {}
 var is_in_hand = false
 
-pub live is_swinging = @bench.is_swinging()
+pub live is_swinging = @station.bench.is_swinging()
 
 // The handles are put away during a swing, and on the first screen.
 pub live can_aim = @mode != :intro and not @is_swinging
 
 // The free table's drawing, whether or not it's in sight.
-pub live free_drawing = @stations.get(:free)?.drawing()
+pub live free_drawing =
+  (if @mode == :free { some(@station) } else { @parked.get(:free) })?.drawing()
 
 pub fn switch_to(next: Mode) {
   if next == @mode { return }
 
   hand.cancel()
-  if not @stations.has(next) { @stations[next] = new_station(next) }
+  arriving = @parked.swap_remove(next) else new_station(next)
+  @parked[@mode] = replace(edit @station, arriving)
   @mode = next
-  @funnel = @bench.spout() else Vector {}
+  @funnel = @station.bench.spout() else Vector {}
 }
 
 fn new_station(for_mode: Mode) -> Station {
@@ -75,35 +80,37 @@ fn new_station(for_mode: Mode) -> Station {
   }
 }
 
-pub fn set_aim(release: Release) { @stations[@mode].aim = release }
+pub fn set_aim(release: Release) { @station.aim = release }
 
-pub fn set_lamp(chosen: Lamp) { @stations[@mode].lamp = chosen }
+pub fn set_lamp(chosen: Lamp) { @station.lamp = chosen }
 
 // Gives the free table this lamp, if that's the very drawing on it.
 pub fn relight_free_table(drawn: Drawing, chosen: Lamp) {
-  if @free_drawing == drawn { @stations[:free].lamp = chosen }
+  if @free_drawing != drawn { return }
+
+  edit free = if @mode == :free { @station } else { @parked[:free] }
+  free.lamp = chosen
 }
 
 pub fn start_over(release: Release) {
-  @stations[@mode].bench.sweep()
-  @stations[@mode].aim = release
+  @station.bench.sweep()
+  @station.aim = release
 }
 
 // Starts to pour a drawing again, on clean glass.
 pub fn load(saved: Drawing) {
-  edit station = @stations[@mode]
-  station.bench.load(saved.swings)
-  station.lamp = saved.lamp
-  station.aim = saved.swings.last()?.release else station.aim
-  station.is_replay = true
+  @station.bench.load(saved.swings)
+  @station.lamp = saved.lamp
+  @station.aim = saved.swings.last()?.release else @aim
+  @station.is_replay = true
 }
 
 // A puzzle is solved by one release, so only a free drawing keeps its earlier sand.
 pub fn let_go() {
-  if @mode == :free and @bench.is_empty() { studio.set_aside() }
+  if @mode == :free and @station.bench.is_empty() { studio.set_aside() }
   if @mode == :puzzles { quest.note_release() }
-  @stations[@mode].bench.let_go(@aim, keeps_sand: @mode == :free)
-  @stations[@mode].is_replay = false
+  @station.bench.let_go(@aim, keeps_sand: @mode == :free)
+  @station.is_replay = false
   @funnel = @aim.pull()
 }
 
@@ -114,7 +121,7 @@ pub fn let_go_or_skip() {
 
 pub fn advance(ticks: Size) {
   swing_on(it => it.advance(ticks))
-  @funnel = @bench.spout() else @funnel
+  @funnel = @station.bench.spout() else @funnel
 }
 
 pub fn skip() { swing_on(it => it.finish()) }
@@ -123,9 +130,9 @@ pub fn skip() { swing_on(it => it.finish()) }
 // has a try and a free drawing saves itself. A replay saves nothing, so a friend's drawing or a
 // deleted one doesn't enter the gallery unasked.
 fn swing_on(pass_time: fn(edit Bench)) {
-  swing = @bench.swing_under_way() else return
-  pass_time(edit @stations[@mode].bench)
-  if @is_replay or not @bench.is_empty() { return }
+  swing = @station.bench.swing_under_way() else return
+  pass_time(edit @station.bench)
+  if @station.is_replay or not @station.bench.is_empty() { return }
 
   if @mode == :free { studio.save() }
   if @mode == :puzzles {
@@ -140,17 +147,17 @@ pub fn bring_back(release: Release) {
   claim quest.note_release never called and quest.take_hint never called
 
   hand.cancel()
-  @stations[@mode].aim = release
-  @stations[@mode].bench.lay(release)
+  @station.aim = release
+  @station.bench.lay(release)
   journal.stop_comparing()
 }
 
-pub fn stop() { @stations[@mode].bench.stop() }
+pub fn stop() { @station.bench.stop() }
 
-pub fn undo() { @stations[@mode].bench.undo() }
+pub fn undo() { @station.bench.undo() }
 
 pub fn take_funnel() {
-  @stations[@mode].bench.stop()
+  @station.bench.stop()
   @is_in_hand = true
 }
 

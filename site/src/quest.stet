@@ -25,12 +25,12 @@ pub live puzzle = @level.puzzle()
 live is_playing = play.mode == :puzzles
 
 pub live readings: List<Reading> = if @is_playing {
-  read_all(@puzzle.patches, play.bench.sand)
+  read_all(@puzzle.patches, play.station.bench.sand)
 } else {
   []
 }
 
-pub live verdict: Verdict = if @is_playing { @puzzle.judge(play.bench) } else { :untried }
+pub live verdict: Verdict = if @is_playing { @puzzle.judge(play.station.bench) } else { :untried }
 
 // Only an empty funnel is scored.
 pub live final_score: Percent? = if @verdict is :solved | :missed(_, _) {

@@ -15,23 +15,23 @@ var wipes = 0
 // The glass is exposed again when any of these changes.
 data Exposure { sand: Stamp, lamp: Lamp, wipes: Int }
 
-live exposure = Exposure { sand: play.bench.stamp(), lamp: play.lamp, wipes: @wipes }
+live exposure = Exposure { sand: play.station.bench.stamp(), lamp: play.lamp, wipes: @wipes }
 
 live grip = hand.held else hand.hovered
 
 // The guide would only hide the sand that has been poured along it.
-live is_aim_poured = play.bench.done.last()?.release == play.aim
+live is_aim_poured = play.station.bench.done.last()?.release == play.aim
 
 live shown = Scene {
   lamp: play.lamp,
   readings: quest.readings,
   aim: play.aim,
   funnel: play.funnel,
-  fullness: F64(play.bench.sand.in_funnel) / F64(play.bench.sand.total),
-  swinging: play.bench.swing_under_way()?.release,
+  fullness: F64(play.station.bench.sand.in_funnel) / F64(play.station.bench.sand.total),
+  swinging: play.station.bench.swing_under_way()?.release,
   shows_guide: play.can_aim and not @is_aim_poured,
   is_at_rest: play.can_aim and hand.held != :funnel,
-  is_faint: play.bench.is_empty() and hand.held != :funnel,
+  is_faint: play.station.bench.is_empty() and hand.held != :funnel,
   shows_scale: play.can_aim and @grip == :knot,
   zoom: (680.0 / @page_width).clamp(1.0, 1.7),
 }
@@ -49,7 +49,7 @@ fn keep_painted(canvas: HTMLCanvasElement) {
   plate.canvas.on_contextrestored(_ => @wipes += 1)
   var exposed: Exposure? = none
   loop {
-    if exposed != @exposure { plate.expose(play.bench.sand, play.lamp) }
+    if exposed != @exposure { plate.expose(play.station.bench.sand, play.lamp) }
     exposed = @exposure
     resize(canvas)
     (painted, width) = (@shown, @pixel_width)

@@ -7,9 +7,9 @@ import ./rules/drawing { Drawing }
 import ./saving
 
 // A swing that's under way isn't part of the drawing until it ends.
-live current = Drawing { swings: play.bench.done, lamp: play.lamp }
+live current = Drawing { swings: play.station.bench.done, lamp: play.lamp }
 
-pub live is_blank = play.bench.sand.in_funnel == play.bench.sand.total
+pub live is_blank = play.station.bench.sand.in_funnel == play.station.bench.sand.total
 
 pub live is_saved =
   not play.is_swinging and collection.shown.shows(@current) and not saving.gallery.has_failed
@@ -47,7 +47,7 @@ pub fn open(drawing: Drawing) {
 // Call this before the glass is cleared. It offers a way back, unless nothing would be lost.
 pub fn set_aside(notice: Str = "Your unsaved drawing was swept away.") {
   // The player's own swing ends here, but a drawing that's being poured again is kept whole.
-  if play.is_replay { play.skip() } else { play.stop() }
+  if play.station.is_replay { play.skip() } else { play.stop() }
   if @can_save { offer_to_restore(@current, notice) }
 }
 

@@ -14,7 +14,7 @@ view Heading() {
   <hgroup>
     <h2>"Free drawing"</h2>
     <p role="status">
-      if play.bench.is_empty() {
+      if play.station.bench.is_empty() {
         if studio.is_saved { "Finished and saved. " } else { "Finished. " }
         "The next release sweeps the glass, and starts a new drawing."
       } else {

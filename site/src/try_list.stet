@@ -25,7 +25,8 @@ pub view TryList() {
 }
 
 view Entry(aim: Release, score: Percent, is_best: Bool) {
-  live is_on_glass = play.bench.is_empty() and play.bench.done.last()?.release == aim
+  live is_on_glass =
+    play.station.bench.is_empty() and play.station.bench.done.last()?.release == aim
 
   <li class.best={is_best}>
     <button class="plain" aria-current={@is_on_glass} on.click={play.bring_back(aim)}>

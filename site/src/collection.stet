@@ -16,7 +16,9 @@ pub live has_unsaved_changes = @shown.cards != saving.gallery.stored.cards
 fn store_after(step: fn()) {
   saving.gallery.save(() => {
     step()
-    @shown
+
+    // This is quicker than reading `shown`, which would also be compared and copied.
+    @tab.shown(saving.gallery.stored)
   })
 
   drop_done()
